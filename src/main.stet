@@ -1,0 +1,3 @@
+// A book of bond positions that accrues interest daily.
+
+fn main() {}
