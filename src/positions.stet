@@ -1,0 +1,78 @@
+// A position in one bond: what's held, and the interest that it has accrued.
+import time { Date }
+import ./accrual { Accrual, Posting, Residue, daily_parts, parts_per_cent }
+import ./bonds { Day, Terms }
+import ./holdings { Change, Holdings }
+import ./money { Amount }
+
+pub type Position {
+  pub readonly terms: Terms,
+  pub readonly holdings: Holdings,
+  // The period of the latest posting. Earlier periods are only in the journal.
+  pub readonly latest: Accrual?,
+  pub readonly last_posted: Day?,
+}
+  claim if @latest is some(current) {
+    current.terms == @terms
+      and every day, _ in current.postings { @last_posted is some(last) and day <= last }
+  }
+
+pub type OutsideTerm {}
+
+pub fn Position.new(terms: Terms) -> Position {
+  Position { terms, holdings: Holdings.new(), latest: none, last_posted: none }
+}
+
+pub fn Position.residue(self) -> Residue { @latest?.residue else 0 }
+
+// The bond is redeemed at maturity, so nothing is held from then on.
+pub fn Position.face_on(self, day: Day) -> Amount {
+  if day >= @terms.matures.day_number() { 0 } else { @holdings.face_on(day) }
+}
+
+pub fn Position.trade(edit self, settles: Date, change: Change) {
+  claim if fails { identical(self, old self) }
+  claim identical(self, Position { ..old self, holdings: @holdings })
+
+  if @terms.period_on(settles) is none { fail OutsideTerm {} }
+  @holdings.change_from(settles.day_number(), change)
+}
+
+pub spec fn Position.is_unposted_from(self, day: Int) -> Bool {
+  if @last_posted is some(last) { last < day } else { true }
+}
+
+// Posts one day's interest, if anything is held that day.
+pub fn Position.accrue(edit self, day: Day) -> Posting? {
+  // Each posting is for a later day than the one before, so no day is posted twice.
+  proved require @is_unposted_from(day)
+  claim @is_unposted_from(day + 1)
+
+  claim (result is none) == ((old self).face_on(day) == 0)
+  claim if result is none { identical(self, old self) }
+
+  // No fraction is lost or made up, even where a new period begins.
+  claim if result is some(posting) {
+    @last_posted == day
+      and posting.face == (old self).face_on(day)
+      and posting.residue == @residue()
+      and @latest is some(current)
+      and current.postings.get(day) == posting
+      and posting.amount.units * parts_per_cent + @residue()
+        == (old self).residue() + daily_parts(@terms.coupon(posting.face), current.period.days)
+  }
+
+  face = @face_on(day)
+  if face == 0 { return none }
+
+  if not (@latest is some(current) and current.period.has(day)) {
+    period = @terms.period_on(Date.from_day_number(day))
+      else panic("every day from a trade to maturity is in a period")
+    @latest = Accrual.new(@terms, period, @residue())
+  }
+
+  edit accrual = @latest else panic("the period has begun")
+  posting = accrual.post(day, face)
+  @last_posted = day
+  posting
+}
