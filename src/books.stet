@@ -1,6 +1,7 @@
 // The book: every bond's position, and the trades that made it. Nothing here touches a file.
 import time { Date }
-import ./bonds { Terms }
+import ./accrual { Posting }
+import ./bonds { Day, Terms }
 import ./holdings { Change, OutOfRange }
 import ./money { Amount }
 import ./positions { OutsideTerm, Position }
@@ -22,10 +23,14 @@ fn Trade.change(self) -> Change {
   }
 }
 
+// What one day's accrual posted. A bond that wasn't held that day has no posting.
+pub data DayPostings { date: Date, postings: List<(Name, Posting)> }
+
 pub table Refusal | message: Str {
   other_terms     | "that bond is already in the book, with other terms"
   unknown_bond    | "that bond isn't in the book"
   reference_taken | "that reference belongs to another trade"
+  day_closed      | "that day has already been accrued"
   outside_term    | "that date isn't in any of the bond's coupon periods"
   oversold        | "that's more than is held, on that day or after a later sale"
   too_large       | "that would take the position over one trillion"
@@ -34,9 +39,29 @@ pub table Refusal | message: Str {
 // Asking for the same change twice is harmless, so a command can be repeated after a crash.
 pub type Outcome = added | repeated
 
-pub type Book { pub readonly positions: Map<Name, Position>, pub readonly trades: Map<Name, Trade> }
+pub type Book {
+  pub readonly positions: Map<Name, Position>,
+  pub readonly trades: Map<Name, Trade>,
+  pub readonly first_settlement: Day?,
+  pub readonly accrued_through: Day?,
+}
+  // Nothing is posted for a day that's still open.
+  claim every _, position in @positions {
+    if position.last_posted is some(day) { @is_closed(day) }
+  }
 
-pub fn Book.new() -> Book { Book { positions: Map(), trades: Map() } }
+  // A day that has been accrued never opens again.
+  claim every method {
+    every day: Day {
+      if (old self).is_closed(day) { @is_closed(day) }
+    }
+  }
+
+pub fn Book.new() -> Book {
+  Book { positions: Map(), trades: Map(), first_settlement: none, accrued_through: none }
+}
+
+pub fn Book.is_closed(self, day: Day) -> Bool { @accrued_through is some(last) and day <= last }
 
 pub fn Book.add_bond(edit self, name: Name, terms: Terms) -> Outcome {
   claim if (old self).positions.has(name) { identical(self, old self) }
@@ -55,10 +80,16 @@ pub fn Book.add_trade(edit self, trade: Trade) -> Outcome {
   claim if (old self).trades.has(trade.reference) { identical(self, old self) }
   claim if succeeds { @trades.get(trade.reference) == trade }
 
+  // No trade changes what was held on a day that has been accrued.
+  claim if @is_closed(trade.settles.day_number()) { identical(self, old self) }
+
   if @trades.get(trade.reference) is some(booked) {
     if booked != trade { fail Refusal.reference_taken }
     return :repeated
   }
+
+  day = trade.settles.day_number()
+  if @is_closed(day) { fail Refusal.day_closed }
 
   edit position = @positions.get(trade.bond) else fail Refusal.unknown_bond
   position.trade(trade.settles, trade.change()) catch e {
@@ -70,5 +101,43 @@ pub fn Book.add_trade(edit self, trade: Trade) -> Outcome {
   }
 
   @trades[trade.reference] = trade
+  @first_settlement = min(day, @first_settlement else day)
   :added
+}
+
+// The first day that hasn't been accrued. There's none until a trade is booked.
+pub fn Book.next_day(self) -> Day? {
+  if @accrued_through is some(last) { Day.of(last + 1) } else { @first_settlement }
+}
+
+// Accrues every position for the next day, unless that's later than `through`.
+pub fn Book.accrue_next_day(edit self, through: Date) -> DayPostings? {
+  claim (result is not none) == ((old self).next_day() is some(day) and day <= through.day_number())
+  claim if result is none { identical(self, old self) }
+
+  // No day is accrued twice, and none is skipped.
+  claim if result is some(posted) {
+    not (old self).is_closed(posted.date.day_number())
+      and @accrued_through == posted.date.day_number()
+      and if old @accrued_through is some(last) { posted.date.day_number() == last + 1 }
+  }
+
+  // Every position that's held that day is posted.
+  claim if result is some(posted) {
+    every _, position in @positions {
+      position.face_on(posted.date.day_number()) == 0
+        or position.last_posted == posted.date.day_number()
+    }
+  }
+
+  day = try @next_day()
+  if day > through.day_number() { return none }
+
+  var postings = List<(Name, Posting)>()
+  for name, edit position in @positions {
+    if position.accrue(day) is some(posting) { postings.push((name, posting)) }
+  }
+
+  @accrued_through = day
+  DayPostings { date: Date.from_day_number(day), postings }
 }

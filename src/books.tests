@@ -42,3 +42,45 @@ test "a refused trade changes nothing" {
   expect book.add_trade(trade("t2", "A", :buy, 1_000_000_000_000, "2026-04-15")) fails :too_large
   expect book == before
 }
+
+// Accrues through a date, and describes each day that was accrued.
+fn Book.accrue(edit self, through: Str) -> List<Text> {
+  var days = List<Text>()
+  while @accrue_next_day(date(through)) is some(day) {
+    amounts = day.postings.map(((name, posting)) => " {name}={posting.amount}")
+    days.push("{day.date}{amounts.join("")}")
+  }
+
+  days
+}
+
+test "accrual begins at the earliest trade, and takes each day once" {
+  var book = book_with_bonds()
+  expect book.accrue("2026-04-30").is_empty()
+
+  _ = book.add_trade(trade("t1", "A", :buy, 3000, "2026-04-16"))
+  _ = book.add_trade(trade("t2", "B", :buy, 1000, "2026-04-15"))
+  expect book.accrue("2026-04-14").is_empty()
+  expect book.accrue("2026-04-16") == ["2026-04-15 B=0.33", "2026-04-16 A=1.00 B=0.33"]
+  expect book.accrue("2026-04-16").is_empty()
+  expect book.accrue("2026-04-17") == ["2026-04-17 A=1.00 B=0.34"]
+}
+
+test "a day that has been accrued takes no new trade, but a repeat is still recognized" {
+  var book = book_with_bonds()
+  purchase = trade("t1", "A", :buy, 3000, "2026-04-15")
+  _ = book.add_trade(purchase)
+  _ = book.accrue("2026-04-16")
+
+  expect book.add_trade(trade("t2", "B", :buy, 1, "2026-04-16")) fails :day_closed
+  expect book.add_trade(purchase) == :repeated
+  expect book.add_trade(trade("t2", "A", :sell, 3000, "2026-04-17")) == :added
+  expect book.accrue("2026-04-17") == ["2026-04-17"]
+}
+
+test "accrual stops at the end of the calendar" {
+  var book = Book.new()
+  _ = book.add_bond("A", Terms { ..terms(), matures: date("9999-12-31") })
+  _ = book.add_trade(trade("t1", "A", :buy, 3100, "9999-12-30"))
+  expect book.accrue("9999-12-31") == ["9999-12-30 A=1.00", "9999-12-31"]
+}
