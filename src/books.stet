@@ -110,29 +110,27 @@ pub fn Book.next_day(self) -> Day? {
   if @accrued_through is some(last) { Day.of(last + 1) } else { @first_settlement }
 }
 
-// Accrues every position for the next day, unless that's later than `through`.
-pub fn Book.accrue_next_day(edit self, through: Date) -> DayPostings? {
-  claim (result is not none) == ((old self).next_day() is some(day) and day <= through.day_number())
-  claim if result is none { identical(self, old self) }
+pub fn Book.is_behind(self, through: Date) -> Bool {
+  @next_day() is some(day) and day <= through.day_number()
+}
+
+// Accrues every position for the next day.
+pub fn Book.accrue_next_day(edit self) -> DayPostings {
+  require @next_day() is not none
 
   // No day is accrued twice, and none is skipped.
-  claim if result is some(posted) {
-    not (old self).is_closed(posted.date.day_number())
-      and @accrued_through == posted.date.day_number()
-      and if old @accrued_through is some(last) { posted.date.day_number() == last + 1 }
-  }
+  claim not (old self).is_closed(result.date.day_number())
+  claim @accrued_through == result.date.day_number()
+  claim @accrued_through == (old self).next_day()
+  claim if old @accrued_through is some(last) { result.date.day_number() == last + 1 }
 
   // Every position that's held that day is posted.
-  claim if result is some(posted) {
-    every _, position in @positions {
-      position.face_on(posted.date.day_number()) == 0
-        or position.last_posted == posted.date.day_number()
-    }
+  claim every _, position in @positions {
+    position.face_on(result.date.day_number()) == 0
+      or position.last_posted == result.date.day_number()
   }
 
-  day = try @next_day()
-  if day > through.day_number() { return none }
-
+  day = @next_day() else panic("the caller checked that there's a next day")
   var postings = List<(Name, Posting)>()
   for name, edit position in @positions {
     if position.accrue(day) is some(posting) { postings.push((name, posting)) }

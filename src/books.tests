@@ -46,7 +46,8 @@ test "a refused trade changes nothing" {
 // Accrues through a date, and describes each day that was accrued.
 fn Book.accrue(edit self, through: Str) -> List<Text> {
   var days = List<Text>()
-  while @accrue_next_day(date(through)) is some(day) {
+  while @is_behind(date(through)) {
+    day = @accrue_next_day()
     amounts = day.postings.map(((name, posting)) => " {name}={posting.amount}")
     days.push("{day.date}{amounts.join("")}")
   }

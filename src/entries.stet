@@ -1,5 +1,6 @@
-// The journal's records, and how a book is rebuilt from them.
+// The journal's records: how requests produce them, and how a book is rebuilt from them.
 import bytes { Bytes }
+import time { Date }
 import ./bonds { Terms }
 import ./books { Book, DayPostings, Name, Trade }
 
@@ -9,6 +10,20 @@ pub type Entry = bond(Name, Terms) | trade(Trade) | day(DayPostings)
 pub Entry is Bytes { is_saved = true }
 
 claim every entry: Entry { bytes.try_decode<Entry>(bytes.encode(entry)) == entry }
+
+pub type Request = add_bond(Name, Terms) | add_trade(Trade) | accrue_through(Date)
+
+// Makes the next change that a request calls for, and returns its entry. It returns none once the
+// book has all that was asked for, so a request that a crash cut short can be made again.
+pub fn advance(edit book: Book, request: Request) -> Entry? {
+  match request {
+    :add_bond(name, terms) => if book.add_bond(name, terms) is :added { return :bond(name, terms) }
+    :add_trade(trade) => if book.add_trade(trade) is :added { return :trade(trade) }
+    :accrue_through(last) => if book.is_behind(last) { return :day(book.accrue_next_day()) }
+  }
+
+  none
+}
 
 // Makes the change that an entry records. A day is accrued afresh, and has to come out as it was
 // journaled. If this returns false, the journal contradicts itself, and the book can't be used.
@@ -21,8 +36,19 @@ pub fn replay(edit book: Book, entry: Entry) -> Bool {
   match entry {
     :bond(name, terms) => book.add_bond(name, terms) == :added
     :trade(trade) => book.add_trade(trade) == :added
-    :day(posted) => book.accrue_next_day(posted.date) == posted
+    :day(posted) => book.is_behind(posted.date) and book.accrue_next_day() == posted
   } catch _ {
     false
   }
+}
+
+// Whatever change is made, replaying its entry is accepted, and makes the very same book.
+pub fn replay_repeats_the_change(book: Book, request: Request) -> ProofOnly<Bool> {
+  claim result
+
+  var live = copy book, replayed = copy book
+  made = advance(edit live, request) catch _ { return proof_only(true) }
+  entry = made else return proof_only(identical(live, book))
+  is_accepted = replay(edit replayed, entry)
+  proof_only(is_accepted and identical(replayed, live))
 }

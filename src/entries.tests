@@ -1,4 +1,3 @@
-import ./books { TradedFace }
 import ./helpers { date }
 
 const terms = Terms { rate: 12, frequency: :monthly, matures: date("2030-05-15") }
@@ -6,10 +5,16 @@ const terms = Terms { rate: 12, frequency: :monthly, matures: date("2030-05-15")
 // A bond, a purchase and three days, with the book that they made.
 fn history() -> (List<Entry>, Book) {
   trade = Trade { reference: "t1", bond: "A", side: :buy, face: 1000, settles: date("2026-04-15") }
-  var book = Book.new(), entries: List<Entry> = [:bond("A", terms), :trade(trade)]
-  _ = book.add_bond("A", terms)
-  _ = book.add_trade(trade)
-  while book.accrue_next_day(date("2026-04-17")) is some(day) { entries.push(:day(day)) }
+  requests: List<Request> = [
+    :add_bond("A", terms),
+    :add_trade(trade),
+    :accrue_through(date("2026-04-17")),
+  ]
+  var book = Book.new(), entries = List<Entry>()
+  for request in requests {
+    while advance(edit book, request) is some(entry) { entries.push(entry) }
+  }
+
   (entries, book)
 }
 
