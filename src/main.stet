@@ -1,3 +1,84 @@
-// A book of bond positions that accrues interest daily.
+// accrual [--book FOLDER] COMMAND
+//
+// Reads the command line, has the journal carry it out, and prints what was done.
+import cli
+import io
+import system
+import time { Date }
+import ./bonds { Frequency, Terms }
+import ./books { Name, Refusal, Side, Trade, TradedFace }
+import ./entries { Entry, Request }
+import ./journal
+import ./money { Rate }
 
-fn main() {}
+// Accrues interest on bond positions daily, in whole cents. Dates are written as 2026-05-15.
+data Options {
+  book: cli.File?,  // the folder that holds the book (book by default)
+  command: Command,
+}
+
+type Command =
+  | bond(name: Name, BondOptions)                     // add a bond's terms
+  | buy(bond: Name, face: TradedFace, TradeOptions)   // book a purchase
+  | sell(bond: Name, face: TradedFace, TradeOptions)  // book a sale
+
+data BondOptions {
+  rate: Rate,       // the yearly rate, in percent
+  pays: Frequency,  // how often it pays a coupon
+  matures: Date,    // the date of its last coupon
+}
+
+data TradeOptions {
+  settles: Date,    // the first day that the buyer earns
+  reference: Name,  // your id for the trade, which is only booked once
+}
+
+Options is cli.Cli { book as "--book FOLDER", command as "COMMAND" }
+
+BondOptions is cli.Cli {
+  rate as "--rate PERCENT", pays as "--pays", matures as "--matures DATE"
+}
+
+TradeOptions is cli.Cli { settles as "--settles DATE", reference as "--ref ID" }
+
+fn announce(entry: Entry) {
+  Console.print(match entry {
+    :bond(name, _) => "added bond {name}"
+    :trade(trade) => "booked {trade.reference}: {trade.side} {trade.face} of {trade.bond}, settling {trade.settles}"
+    :day(day) => "accrued {day.date}"
+  })
+}
+
+fn change(folder: Path, request: Request, if_unchanged: Str) {
+  if not journal.carry_out(folder, request, entry => announce(entry)) {
+    Console.print(if_unchanged)
+  }
+}
+
+fn book_trade(folder: Path, side: Side, bond: Name, face: TradedFace, options: TradeOptions) {
+  trade = Trade { reference: options.reference, bond, side, face, settles: options.settles }
+  change(folder, :add_trade(trade), "{trade.reference} is already booked")
+}
+
+fn run(folder: Path, command: Command) {
+  match command {
+    :bond(name, options) => {
+      terms = Terms { rate: options.rate, frequency: options.pays, matures: options.matures }
+      change(folder, :add_bond(name, terms), "{name} is already in the book")
+    }
+    :buy(bond, face, options) => book_trade(folder, :buy, bond, face, options)
+    :sell(bond, face, options) => book_trade(folder, :sell, bond, face, options)
+  }
+}
+
+fn main() -> u8 {
+  options = cli.read<Options>("accrual") catch e { return cli.report(e) }
+  run(options.book?.path() else "book", options.command) catch e {
+    return match e {
+      Refusal(refusal) => io.report(1, "accrual: {system.unquoted_line(refusal.message)}")
+      else => io.report(3, "accrual: {e}")
+    }
+  }
+
+  0
+}

@@ -1,0 +1,66 @@
+// Keeps a book in a folder, as a write-ahead log of its entries. The log is the book's history, so
+// no checkpoint ever replaces it, and every command replays all of it.
+import bytes
+import error
+import io
+import tasks
+import server/wal
+import ./books { Book }
+import ./entries { Entry, Request }
+
+const log_name = "journal"
+
+fn replay_record(edit book: Book, record: [u8]) -> Bool {
+  entry = bytes.try_decode<Entry>(record) else return false
+  entries.replay(edit book, entry)
+}
+
+// Without this, a mistyped folder would be taken for a new, empty book.
+fn check_exists(folder: Path) {
+  if not io.exists("{folder}/{log_name}.0") {
+    fail error.other("there's no book in {folder}. Adding a bond starts one")
+  }
+}
+
+// Returns once all that was written or replayed is on disk.
+fn wait_for_disk() {
+  if not wal.wait_synced(wal.last_seq()) {
+    fail error.other("the disk didn't confirm the journal. It's safe to run the command again")
+  }
+}
+
+fn save(entry: Entry) {
+  _ = wal.write(bytes.encode(entry))
+  wait_for_disk()
+}
+
+// Carries out a request, once other commands have finished with the book. Each entry is reported
+// when it's on disk. Returns whether there was anything to do.
+pub fn carry_out(folder: Path, request: Request, report: fn(Entry)) -> Bool {
+  if request is :add_bond(_, _) { io.make_folders(folder) } else { check_exists(folder) }
+  _lock = io.lock("{folder}/")
+
+  // The book changes just before its entry is saved. That's safe because a failure drops the book.
+  var book = Book.new(), has_changed = false
+  var log = wal.open_existing(folder, log_name, record => replay_record(edit book, record))
+  log.disable_checkpoints()
+
+  // Unlike a BlockingLog, the writer notes the log's length as it ends, so a copy of the journal
+  // that was cut short is noticed.
+  with wal.Wal = edit log {
+    tasks.cancel_when(
+      () => {
+        // A run that was killed may have left its last entry unsynced.
+        wait_for_disk()
+        while entries.advance(edit book, request) is some(entry) {
+          save(entry)
+          report(entry)
+          has_changed = true
+        }
+      },
+      () => wal.run_writer(dump: _ => false, can_replay: _ => false),
+    )
+  }
+
+  has_changed
+}

@@ -1,0 +1,57 @@
+// These tests run the real main on a simulated machine.
+import server/scenarios { CommandResult, run_command }
+
+// The coupon is 1% of the face amount, on the 15th of each month.
+const add_a = "bond A --rate 12 --pays monthly --matures 2030-05-15"
+const buy_a = "buy A 1000 --settles 2020-04-15 --ref t1"
+
+fn with_tool(scene: fn()) { scenarios.run(main, autostart: false, scene) }
+
+// Runs a command that has to succeed, and returns what it printed.
+fn output(command: Str) -> Text {
+  ran = run_command(command)
+  if ran.exit_code != 0 { panic("{command}: exit code {ran.exit_code}: {ran.stderr}") }
+  ran.stdout
+}
+
+fn refused(message: Str) -> CommandResult {
+  CommandResult { exit_code: 1, stderr: "accrual: {message}\n" }
+}
+
+test "bonds and trades are remembered from one command to the next" with scenarios {
+  with_tool(() => {
+    expect output(add_a) == "added bond A\n"
+    expect output(add_a) == "A is already in the book\n"
+    expect output(buy_a) == "booked t1: buy 1000.00 of A, settling 2020-04-15\n"
+    expect output(buy_a) == "t1 is already booked\n"
+    expect output("sell A 600 --settles 2020-04-20 --ref t2")
+      == "booked t2: sell 600.00 of A, settling 2020-04-20\n"
+    expect run_command("sell A 600 --settles 2020-04-21 --ref t3")
+      == refused("that's more than is held, on that day or after a later sale")
+  })
+}
+
+test "a mistyped folder isn't taken for an empty book" with scenarios {
+  with_tool(() => {
+    _ = output("--book fund {add_a}")
+    expect run_command("--book fnud {buy_a}") == CommandResult {
+      exit_code: 3,
+      stderr: "accrual: there's no book in fnud. Adding a bond starts one\n",
+    }
+
+    _ = output("--book fund {buy_a}")
+  })
+}
+
+test "a value that's out of range is a usage error" with scenarios {
+  with_tool(() => {
+    _ = output(add_a)
+    for face in ["0", "-1", "0.001", "1000000000000.01", "ten"] {
+      expect run_command("buy A {face} --settles 2020-04-15 --ref t1").exit_code == 2
+    }
+
+    expect run_command("buy A 1 --settles 2020-02-30 --ref t1").exit_code == 2
+    expect run_command("buy A 1 --settles 2020-04-15 --ref ''").exit_code == 2
+    expect run_command("bond B --rate 100.1 --pays annual --matures 2030-05-15").exit_code == 2
+  })
+}
