@@ -34,6 +34,7 @@ pub table Refusal | message: Str {
   outside_term    | "that date isn't in any of the bond's coupon periods"
   oversold        | "that's more than is held, on that day or after a later sale"
   too_large       | "that would take the position over one trillion"
+  after_today     | "that date is after today. To accrue it anyway, add --ahead"
 }
 
 // Asking for the same change twice is harmless, so a command can be repeated after a crash.

@@ -5,6 +5,7 @@ import cli
 import io
 import system
 import time { Date }
+import zone
 import ./bonds { Frequency, Terms }
 import ./books { Name, Refusal, Side, Trade, TradedFace }
 import ./entries { Entry, Request }
@@ -21,6 +22,7 @@ type Command =
   | bond(name: Name, BondOptions)                     // add a bond's terms
   | buy(bond: Name, face: TradedFace, TradeOptions)   // book a purchase
   | sell(bond: Name, face: TradedFace, TradeOptions)  // book a sale
+  | accrue(through: Date, AccrueOptions)              // accrue each day that's due, up to this date
 
 data BondOptions {
   rate: Rate,       // the yearly rate, in percent
@@ -33,6 +35,10 @@ data TradeOptions {
   reference: Name,  // your id for the trade, which is only booked once
 }
 
+data AccrueOptions {
+  ahead: Bool,  // allow a date after today
+}
+
 Options is cli.Cli { book as "--book FOLDER", command as "COMMAND" }
 
 BondOptions is cli.Cli {
@@ -40,12 +46,16 @@ BondOptions is cli.Cli {
 }
 
 TradeOptions is cli.Cli { settles as "--settles DATE", reference as "--ref ID" }
+AccrueOptions is cli.Cli
 
 fn announce(entry: Entry) {
   Console.print(match entry {
     :bond(name, _) => "added bond {name}"
     :trade(trade) => "booked {trade.reference}: {trade.side} {trade.face} of {trade.bond}, settling {trade.settles}"
-    :day(day) => "accrued {day.date}"
+    :day(day) => {
+      total = day.postings.sum(((_, posting)) => posting.amount)
+      "accrued {day.date}: {total} on {day.postings.size.with_noun("position", "positions")}"
+    }
   })
 }
 
@@ -60,6 +70,15 @@ fn book_trade(folder: Path, side: Side, bond: Name, face: TradedFace, options: T
   change(folder, :add_trade(trade), "{trade.reference} is already booked")
 }
 
+// A day that's been accrued is closed for good, so a mistyped year mustn't close the years to come.
+fn accrue(folder: Path, through: Date, options: AccrueOptions) {
+  if not options.ahead and through > zone.local(system.time_zone()).to_local(Clock.now()).date {
+    fail Refusal.after_today
+  }
+
+  change(folder, :accrue_through(through), "nothing is left to accrue through {through}")
+}
+
 fn run(folder: Path, command: Command) {
   match command {
     :bond(name, options) => {
@@ -68,6 +87,7 @@ fn run(folder: Path, command: Command) {
     }
     :buy(bond, face, options) => book_trade(folder, :buy, bond, face, options)
     :sell(bond, face, options) => book_trade(folder, :sell, bond, face, options)
+    :accrue(through, options) => accrue(folder, through, options)
   }
 }
 

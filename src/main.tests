@@ -1,4 +1,5 @@
 // These tests run the real main on a simulated machine.
+import time
 import server/scenarios { CommandResult, run_command }
 
 // The coupon is 1% of the face amount, on the 15th of each month.
@@ -53,5 +54,31 @@ test "a value that's out of range is a usage error" with scenarios {
     expect run_command("buy A 1 --settles 2020-02-30 --ref t1").exit_code == 2
     expect run_command("buy A 1 --settles 2020-04-15 --ref ''").exit_code == 2
     expect run_command("bond B --rate 100.1 --pays annual --matures 2030-05-15").exit_code == 2
+  })
+}
+
+test "accrue catches up on the days that are due, and closes them" with scenarios {
+  with_tool(() => {
+    for command in [add_a, buy_a] { _ = output(command) }
+    expect output("accrue 2020-04-16")
+      == "accrued 2020-04-15: 0.33 on 1 position\naccrued 2020-04-16: 0.33 on 1 position\n"
+    expect output("accrue 2020-04-16") == "nothing is left to accrue through 2020-04-16\n"
+    expect output("accrue 2020-04-17") == "accrued 2020-04-17: 0.34 on 1 position\n"
+    expect run_command("sell A 1 --settles 2020-04-17 --ref t2")
+      == refused("that day has already been accrued")
+  })
+}
+
+test "a day after today is only accrued on request" with scenarios {
+  with_tool(() => {
+    today = time.date(Clock.now())
+    tomorrow = today.plus_days(1) else panic("the calendar goes on")
+    _ = output("bond A --rate 0 --pays annual --matures 2999-01-01")
+    _ = output("buy A 1 --settles {today} --ref t1")
+
+    expect run_command("accrue {tomorrow}")
+      == refused("that date is after today. To accrue it anyway, add --ahead")
+    expect output("accrue {today}") == "accrued {today}: 0.00 on 1 position\n"
+    expect output("accrue {tomorrow} --ahead") == "accrued {tomorrow}: 0.00 on 1 position\n"
   })
 }
