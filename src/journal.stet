@@ -10,8 +10,9 @@ import ./entries { Entry, Request }
 
 const log_name = "journal"
 
-fn replay_record(edit book: Book, record: [u8]) -> Bool {
+fn replay_record(edit book: Book, record: [u8], visit: fn(Entry)) -> Bool {
   entry = bytes.try_decode<Entry>(record) else return false
+  visit(entry)
   entries.replay(edit book, entry)
 }
 
@@ -20,6 +21,15 @@ fn check_exists(folder: Path) {
   if not io.exists("{folder}/{log_name}.0") {
     fail error.other("there's no book in {folder}. Adding a bond starts one")
   }
+}
+
+// Replays the journal without changing it, and passes each entry to `visit` on the way.
+pub fn read_book(folder: Path, visit: fn(Entry)) -> Book {
+  check_exists(folder)
+  _lock = io.lock("{folder}/", shared: true)
+  var book = Book.new()
+  wal.read(folder, log_name, record => replay_record(edit book, record, visit))
+  book
 }
 
 // Returns once all that was written or replayed is on disk.
@@ -42,7 +52,7 @@ pub fn carry_out(folder: Path, request: Request, report: fn(Entry)) -> Bool {
 
   // The book changes just before its entry is saved. That's safe because a failure drops the book.
   var book = Book.new(), has_changed = false
-  var log = wal.open_existing(folder, log_name, record => replay_record(edit book, record))
+  var log = wal.open_existing(folder, log_name, record => replay_record(edit book, record, _ => {}))
   log.disable_checkpoints()
 
   // Unlike a BlockingLog, the writer notes the log's length as it ends, so a copy of the journal

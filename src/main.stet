@@ -11,6 +11,7 @@ import ./books { Name, Refusal, Side, Trade, TradedFace }
 import ./entries { Entry, Request }
 import ./journal
 import ./money { Rate }
+import ./statements { History, Span }
 
 // Accrues interest on bond positions daily, in whole cents. Dates are written as 2026-05-15.
 data Options {
@@ -23,6 +24,7 @@ type Command =
   | buy(bond: Name, face: TradedFace, TradeOptions)   // book a purchase
   | sell(bond: Name, face: TradedFace, TradeOptions)  // book a sale
   | accrue(through: Date, AccrueOptions)              // accrue each day that's due, up to this date
+  | postings(bond: Name, PostingsOptions)             // print a position's postings
 
 data BondOptions {
   rate: Rate,       // the yearly rate, in percent
@@ -39,6 +41,14 @@ data AccrueOptions {
   ahead: Bool,  // allow a date after today
 }
 
+data PostingsOptions {
+  from: Date?,    // the first day to show
+  to: Date?,      // the last day to show
+  period: Date?,  // show the coupon period that includes this day
+}
+  where period is none or (from is none and to is none), "--period can't go with --from or --to",
+    not (from is some(first) and to is some(last) and first > last), "--from is after --to"
+
 Options is cli.Cli { book as "--book FOLDER", command as "COMMAND" }
 
 BondOptions is cli.Cli {
@@ -47,6 +57,10 @@ BondOptions is cli.Cli {
 
 TradeOptions is cli.Cli { settles as "--settles DATE", reference as "--ref ID" }
 AccrueOptions is cli.Cli
+
+PostingsOptions is cli.Cli {
+  from as "--from DATE", to as "--to DATE", period as "--period DATE"
+}
 
 fn announce(entry: Entry) {
   Console.print(match entry {
@@ -79,6 +93,18 @@ fn accrue(folder: Path, through: Date, options: AccrueOptions) {
   change(folder, :accrue_through(through), "nothing is left to accrue through {through}")
 }
 
+fn print_postings(folder: Path, bond: Name, options: PostingsOptions) {
+  span: Span = match options.period {
+    some(date) => :coupon_period(date)
+    none => :between(options.from, options.to)
+  }
+
+  var history = History.new(bond)
+  book = journal.read_book(folder, entry => history.gather(entry))
+  statement = history.statement(book, span)
+  io.with_stdout(add => add(statement))
+}
+
 fn run(folder: Path, command: Command) {
   match command {
     :bond(name, options) => {
@@ -88,6 +114,7 @@ fn run(folder: Path, command: Command) {
     :buy(bond, face, options) => book_trade(folder, :buy, bond, face, options)
     :sell(bond, face, options) => book_trade(folder, :sell, bond, face, options)
     :accrue(through, options) => accrue(folder, through, options)
+    :postings(bond, options) => print_postings(folder, bond, options)
   }
 }
 

@@ -82,3 +82,52 @@ test "a day after today is only accrued on request" with scenarios {
     expect output("accrue {tomorrow} --ahead") == "accrued {tomorrow}: 0.00 on 1 position\n"
   })
 }
+
+test "postings shows a range of dates, and their total" with scenarios {
+  with_tool(() => {
+    for command in [add_a, buy_a, "buy A 2000 --settles 2020-04-18 --ref t2"] {
+      _ = output(command)
+    }
+
+    expect output("postings A") == """
+      A: 12% monthly, matures 2030-05-15, not yet accrued
+      date   face  posted  cents carried
+      total          0.00
+
+      """
+
+    _ = output("accrue 2020-04-20")
+    expect output("postings A --from 2020-04-16 --to 2020-04-18") == """
+      A: 12% monthly, matures 2030-05-15, accrued through 2020-04-20
+      date           face  posted  cents carried
+      2020-04-16  1000.00    0.33         0.6666
+      2020-04-17  1000.00    0.34         0.0000
+      2020-04-18  3000.00    1.00         0.0000
+      total                  1.67
+
+      """
+  })
+}
+
+test "postings shows a coupon period, which adds up to the coupon" with scenarios {
+  with_tool(() => {
+    for command in [add_a, buy_a, "accrue 2020-06-20"] { _ = output(command) }
+    lines =
+      output("postings A --period 2020-06-01").lines().map(line => line.words().list().join(" "))
+    expect lines.size == 2 + 31 + 1
+    expect lines[2] == "2020-05-15 1000.00 0.32 0.2580"
+    expect lines[32..] == ["2020-06-14 1000.00 0.33 0.0000", "total 10.00"]
+  })
+}
+
+test "postings refuses what it can't show" with scenarios {
+  with_tool(() => {
+    expect run_command("postings A").exit_code == 3
+    _ = output(add_a)
+    expect run_command("postings B") == refused("that bond isn't in the book")
+    expect run_command("postings A --period 2030-05-15")
+      == refused("that date isn't in any of the bond's coupon periods")
+    expect run_command("postings A --from 2020-01-02 --to 2020-01-01").exit_code == 2
+    expect run_command("postings A --period 2020-01-02 --to 2020-01-03").exit_code == 2
+  })
+}
