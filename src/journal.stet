@@ -27,6 +27,10 @@ fn check_exists(folder: Path) {
 pub fn read_book(folder: Path, visit: fn(Entry)) -> Book {
   check_exists(folder)
   _lock = io.lock("{folder}/", shared: true)
+
+  // A run that was killed may have left its last entry unsynced. What's shown has to last.
+  for half in 0..2 { io.sync("{folder}/{log_name}.{half}") }
+
   var book = Book.new()
   wal.read(folder, log_name, record => replay_record(edit book, record, visit))
   book

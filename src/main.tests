@@ -1,6 +1,9 @@
 // These tests run the real main on a simulated machine.
 import time
-import server/scenarios { CommandResult, run_command }
+import server/scenarios {
+  CommandResult, check_all_or_nothing, check_concurrent, power_loss, read_file_bytes, run_command,
+  write_file,
+}
 
 // The coupon is 1% of the face amount, on the 15th of each month.
 const add_a = "bond A --rate 12 --pays monthly --matures 2030-05-15"
@@ -129,5 +132,117 @@ test "postings refuses what it can't show" with scenarios {
       == refused("that date isn't in any of the bond's coupon periods")
     expect run_command("postings A --from 2020-01-02 --to 2020-01-01").exit_code == 2
     expect run_command("postings A --period 2020-01-02 --to 2020-01-03").exit_code == 2
+  })
+}
+
+// Two positions, accrued up to two days before a coupon date.
+fn start_book() {
+  for command in [
+    add_a,
+    "bond B --rate 4.25 --pays semiannual --matures 2030-05-15",
+    "buy A 1000 --settles 2020-05-12 --ref t1",
+    "buy B 7777.77 --settles 2020-05-13 --ref t2",
+    "accrue 2020-05-13",
+  ] {
+    _ = output(command)
+  }
+}
+
+const read_all: List<Text> = ["postings A", "postings B", "postings C"]
+
+// Commands on that book, each of which makes one change at most.
+table Step   | command: Str {
+  bond       | "bond C --rate 1 --pays annual --matures 2030-05-15"
+  sale       | "sell A 600 --settles 2020-05-14 --ref t3"
+  rival_sale | "sell A 700 --settles 2020-05-14 --ref t4"
+  accrual    | "accrue 2020-05-14"
+  report     | "postings A"
+}
+
+test "two commands at once act as if one ran after the other" with scenarios {
+  set_time_limit(120s)
+  (first, second) = (each(Step.all), each(Step.all))
+  with_tool(() => {
+    start_book()
+    check_concurrent(first.command, second.command, reads: read_all)
+  })
+}
+
+test "whatever fails, a day is posted for all positions or for none" with scenarios {
+  with_tool(() => {
+    start_book()
+
+    // journal.end only says how long the log is at least, so it may lag after a failure.
+    check_all_or_nothing("accrue 2020-05-14", reads: read_all, ignored_files: ["book/journal.end"])
+  })
+}
+
+test "whatever fails in a run over several days, repeating it gives the same postings"
+    with scenarios {
+  with_tool(() => {
+    start_book()
+    interrupted = simulate(() => run_command("accrue 2020-05-16"))
+    seen = output("postings B")
+    power_loss()
+
+    // Nothing that was announced or shown is taken back.
+    expect output("postings B") == seen
+    for line in interrupted.stdout.lines() {
+      expect seen.contains("\n{line["accrued ".size..][..10]} ")
+    }
+
+    _ = output("accrue 2020-05-16")
+    expect posted("A") == ["0.33", "0.33", "0.34", "0.32", "0.32"]
+    expect posted("B") == ["0.90", "0.91", "0.90", "0.90"]
+  })
+}
+
+fn posted(bond: Str) -> List<Text> {
+  lines = output("postings {bond}").lines()
+  lines[2..lines.size - 1].map(line => "{line.words().list()[2]}")
+}
+
+test "whatever fails, a trade that's sent again is booked once" with scenarios {
+  with_tool(() => {
+    start_book()
+    purchase = "buy A 3000 --settles 2020-05-14 --ref t3"
+    interrupted = simulate(() => run_command(purchase))
+    if each(true, false) { power_loss() }
+
+    again = output(purchase)
+    if interrupted.stdout != "" { expect again == "t3 is already booked\n" }
+    power_loss()
+
+    _ = output("accrue 2020-05-14")
+    expect posted("A") == ["0.33", "0.33", "1.34"]
+  })
+}
+
+test "whatever fails as a book is started, it can be started again" with scenarios {
+  with_tool(() => {
+    interrupted = simulate(() => run_command(add_a))
+    if each(true, false) { power_loss() }
+
+    again = output(add_a)
+    if interrupted.stdout != "" { expect again == "A is already in the book\n" }
+    power_loss()
+    _ = output(buy_a)
+  })
+}
+
+test "a journal that's damaged or cut short is refused, and left as it is" with scenarios {
+  with_tool(() => {
+    start_book()
+    var journal = read_file_bytes("book/journal.0") else panic("there's a journal")
+    at = journal.find_bytes("t2") else panic("the trade is there")
+    if each(true, false) { journal[at] = 'u' } else { journal.truncate(at) }
+    write_file("book/journal.0", journal)
+
+    for command in ["postings A", "accrue 2020-05-14"] {
+      ran = run_command(command)
+      expect ran.exit_code == 3 and ran.stdout == ""
+    }
+
+    expect read_file_bytes("book/journal.0") == journal
   })
 }
