@@ -36,16 +36,20 @@ pub fn read_book(folder: Path, visit: fn(Entry)) -> Book {
   book
 }
 
-// Returns once all that was written or replayed is on disk.
-fn wait_for_disk() {
-  if not wal.wait_synced(wal.last_seq()) {
+// Returns once the record with this number, and all before it, are on disk.
+fn wait_for_disk(number: Int) {
+  if not wal.wait_synced(number) {
     fail error.other("the disk didn't confirm the journal. It's safe to run the command again")
   }
 }
 
 fn save(entry: Entry) {
-  _ = wal.write(bytes.encode(entry))
-  wait_for_disk()
+  claim if succeeds {
+    last wal.write(record: bytes.encode(entry)) returned number
+      and wal.wait_synced(number) returned true
+  }
+
+  wait_for_disk(wal.write(bytes.encode(entry)))
 }
 
 // Carries out a request, once other commands have finished with the book. Each entry is reported
@@ -65,7 +69,7 @@ pub fn carry_out(folder: Path, request: Request, report: fn(Entry)) -> Bool {
     tasks.cancel_when(
       () => {
         // A run that was killed may have left its last entry unsynced.
-        wait_for_disk()
+        wait_for_disk(wal.last_seq())
         while entries.advance(edit book, request) is some(entry) {
           save(entry)
           report(entry)

@@ -62,6 +62,9 @@ PostingsOptions is cli.Cli {
   from as "--from DATE", to as "--to DATE", period as "--period DATE"
 }
 
+// No change is announced until it's on disk.
+claim before announce(entry) { journal.save(entry) returned _ }
+
 fn announce(entry: Entry) {
   Console.print(match entry {
     :bond(name, _) => "added bond {name}"
