@@ -1,0 +1,107 @@
+#!/usr/bin/env python3
+"""Runs the built program on a fund's book, killing it again and again as it accrues.
+
+Every posting is then compared with one worked out in exact fractions.
+"""
+import calendar
+import math
+import os
+import random
+import subprocess
+from datetime import date, timedelta
+from fractions import Fraction
+
+PROGRAM = os.environ["PROGRAM"]
+PER_YEAR = {"annual": 1, "semiannual": 2, "quarterly": 4, "monthly": 12}
+FIRST, LAST = date(2016, 1, 1), date(2021, 12, 31)
+ONE_DAY = timedelta(days=1)
+rng = random.Random(1)
+
+
+def run(*words):
+    command = [PROGRAM, *map(str, words)]
+    return subprocess.run(command, check=True, stdout=subprocess.PIPE, text=True).stdout
+
+
+def money(cents):
+    return f"{cents // 100}.{cents % 100:02}"
+
+
+def coupon_dates(matures, per_year):
+    is_month_end = matures.day == calendar.monthrange(matures.year, matures.month)[1]
+    dates, months = [matures], matures.year * 12 + matures.month - 1
+    while dates[0] > FIRST:
+        months -= 12 // per_year
+        year, month = months // 12, months % 12 + 1
+        length = calendar.monthrange(year, month)[1]
+        dates.insert(0, date(year, month, length if is_month_end else min(matures.day, length)))
+    return dates
+
+
+def expected_rows(rate, per_year, matures, trades):
+    rows, earned = [], Fraction(0)
+    dates = coupon_dates(matures, per_year)
+    for start, end in zip(dates, dates[1:]):
+        if start > LAST:
+            break
+        days = [start + ONE_DAY * n for n in range((end - start).days)]
+        for day in days:
+            face = sum(cents for settles, cents in trades if settles <= day)
+            if face > 0 and day <= LAST:
+                coupon = math.floor(face * Fraction(rate) / 100 / per_year + Fraction(1, 2))
+                before = math.floor(earned)
+                earned += Fraction(coupon, len(days))
+                carried = f"0.{math.floor(earned % 1 * 10_000):04}"
+                rows.append([str(day), money(face), money(math.floor(earned) - before), carried])
+    return rows + [["total", money(math.floor(earned))]]
+
+
+def add_position(name, rate, pays, matures, trades):
+    run("bond", name, "--rate", rate, "--pays", pays, "--matures", matures)
+    for number, (settles, cents) in enumerate(trades):
+        side = "buy" if cents > 0 else "sell"
+        run(side, name, money(abs(cents)), "--settles", settles, "--ref", f"{name}/{number}")
+    return expected_rows(rate, PER_YEAR[pays], matures, trades)
+
+
+def random_trades():
+    trades, held = [], 0
+    for offset in sorted(rng.sample(range(1400), 4)):
+        cents = rng.choice([rng.randrange(1, 10**9), -held, -held // 3]) or 100_000
+        trades.append((FIRST + ONE_DAY * offset, cents))
+        held += cents
+    return trades
+
+
+def accrue_until_killed():
+    """Returns the days that the run announced, and whether it got to the end."""
+    with subprocess.Popen([PROGRAM, "accrue", str(LAST)], stdout=subprocess.PIPE, text=True) as child:
+        lines = [child.stdout.readline() for _ in range(rng.randrange(1, 150))]
+        child.kill()
+        lines += child.stdout.readlines()
+    assert child.returncode in (0, -9), child.returncode
+    return [line.split()[1] for line in lines if line.startswith("accrued")], child.returncode == 0
+
+
+expected = {"largest": add_position("largest", "100", "annual", date(9999, 12, 31), [(FIRST, 10**14)])}
+for number in range(40):
+    matures = date(rng.randrange(2020, 2025), rng.choice([2, 4, 8]), 28) + ONE_DAY * rng.randrange(5)
+    rate = f"{rng.randrange(12)}.{rng.randrange(10**6):06}"
+    name = f"B{number}"
+    expected[name] = add_position(name, rate, rng.choice(list(PER_YEAR)), matures, random_trades())
+
+announced, kills = [], 0
+while kills < 40:
+    days, has_finished = accrue_until_killed()
+    announced += days
+    if has_finished:
+        break
+    kills += 1
+
+run("accrue", LAST)
+assert kills > 0, "no run was killed"
+assert announced == sorted(set(announced)), "a day was announced twice"
+for name, rows in expected.items():
+    printed = [line.split() for line in run("postings", name).splitlines()[2:]]
+    assert printed == rows, f"the postings of {name} are wrong"
+print(f"{sum(len(rows) - 1 for rows in expected.values())} postings are right after {kills} kills")
