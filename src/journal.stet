@@ -18,7 +18,7 @@ fn replay_record(edit book: Book, record: [u8], visit: fn(Entry)) -> Bool {
 
 // Without this, a mistyped folder would be taken for a new, empty book.
 fn check_exists(folder: Path) {
-  if not io.exists("{folder}/{log_name}.0") {
+  if not io.exists("{folder}/{log_name}.0") and not io.exists("{folder}/{log_name}.1") {
     fail error.other("there's no book in {folder}. Adding a bond starts one")
   }
 }
@@ -49,7 +49,11 @@ fn save(entry: Entry) {
       and wal.wait_synced(number) returned true
   }
 
-  wait_for_disk(wal.write(bytes.encode(entry)))
+  number = wal.write(bytes.encode(entry)) catch e {
+    fail error.other("the journal can't be written: {e}")
+  }
+
+  wait_for_disk(number)
 }
 
 // Carries out a request, once other commands have finished with the book. Each entry is reported

@@ -68,7 +68,9 @@ claim before announce(entry) { journal.save(entry) returned _ }
 fn announce(entry: Entry) {
   Console.print(match entry {
     :bond(name, _) => "added bond {name}"
-    :trade(trade) => "booked {trade.reference}: {trade.side} {trade.face} of {trade.bond}, settling {trade.settles}"
+    :trade(Trade { reference, side, face, bond, settles }) => {
+      "booked {reference}: {side} {face} of {bond}, settling {settles}"
+    }
     :day(day) => {
       total = day.postings.sum(((_, posting)) => posting.amount)
       "accrued {day.date}: {total} on {day.postings.size.with_noun("position", "positions")}"

@@ -1,8 +1,8 @@
 // These tests run the real main on a simulated machine.
 import time
 import server/scenarios {
-  CommandResult, check_all_or_nothing, check_concurrent, power_loss, read_file_bytes, run_command,
-  write_file,
+  CommandResult, check_all_or_nothing, check_concurrent, power_loss, read_file_bytes, remove_file,
+  run_command, set_disk_fault, write_file,
 }
 
 // The coupon is 1% of the face amount, on the 15th of each month.
@@ -244,5 +244,33 @@ test "a journal that's damaged or cut short is refused, and left as it is" with 
     }
 
     expect read_file_bytes("book/journal.0") == journal
+  })
+}
+
+test "a book that has lost a file isn't taken for no book" with scenarios {
+  with_tool(() => {
+    start_book()
+    remove_file("book/journal.0")
+    for (command, problem) in [
+      ("postings A", "can't be read"),
+      ("accrue 2020-05-14", "is damaged"),
+    ] {
+      ran = run_command(command)
+      expect ran.exit_code == 3 and ran.stderr.contains("the journal {problem}")
+    }
+  })
+}
+
+test "a full disk stops the accrual, but not a report" with scenarios {
+  with_tool(() => {
+    start_book()
+    set_disk_fault(:full)
+    ran = run_command("accrue 2020-12-31")
+    expect ran.exit_code == 3 and ran.stderr.contains("the journal can't be written")
+    expect posted("A").size == 2 + ran.stdout.lines().size
+
+    set_disk_fault(:ok)
+    _ = output("accrue 2020-12-31")
+    expect posted("A").size == 234
   })
 }
