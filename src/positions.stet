@@ -62,6 +62,13 @@ pub fn Position.accrue(edit self, day: Day) -> Posting? {
         == (old self).residue() + daily_parts(@terms.coupon(posting.face), current.period.days)
   }
 
+  // A period's postings stay together, so the rule on their sum covers the whole period.
+  claim if old @latest is some(before) and before.period.has(day) {
+    @latest is some(current)
+      and current.period == before.period
+      and every other, posting in before.postings { current.postings.get(other) == posting }
+  }
+
   face = @face_on(day)
   if face == 0 { return none }
 
