@@ -16,3 +16,17 @@ SPEC.md is silent on these. Each says what the program does for now.
 5. What the command told me it had booked or posted is still there after a crash.
 6. A trade that I send again isn't booked twice.
 7. I can't sell more than I hold.
+
+## Other rules
+- There's one position for each bond, and one currency.
+- A buyer earns interest for the settlement day, and a seller doesn't. Nothing is earned or traded from the maturity date on.
+- The book accrues interest only. It has no prices, no interest paid to a seller, and no record of cash received.
+- A trade may settle on any day that's still open, and trades may be booked in any order. A sale is refused if it would leave too little for a later sale that's already booked.
+- A trade can't be removed. To undo one before its day is accrued, book the opposite trade for the same day.
+- A bond's terms can't be changed. If they were wrong, add the bond again under another name.
+- A reference that's sent again with other details is refused.
+- Accrual begins on the earliest settlement day, and includes weekends. A day on which nothing is held is closed with no postings.
+- "Today" is the date in the machine's time zone.
+- Names and references are ASCII with no spaces, and capitals matter.
+- A position is at most one trillion, and a rate is from 0 to 100% with up to six decimal places, so that totals fit in 64 bits.
+- A report shows the residue in cents, rounded down to four places.
