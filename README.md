@@ -38,11 +38,11 @@ NOTES.md has the day count and the other conventions. The journal keeps everythi
 - Each accrual takes the day after the last, and posts every position that's held that day. No position is posted twice for a day, and replay rejects a journal that has a day twice.
 - A journal entry reads back as it was written, and replaying it on the book as it stood makes the very same change.
 - No bond, trade or day is announced as added until the journal has confirmed that it's on disk.
-- A trade changes the holding by its amount from its settlement day on, and a holding is never negative. A reference that's already booked changes nothing, and nor does a trade for a closed day.
+- A purchase adds to the holding from its settlement day on, a sale takes from it, and it's never negative. A reference that's already booked changes nothing, and nor does a trade for a closed day.
 
 ## What's checked as it runs
 Replay works out every posting again, and the command stops if one differs from the journal's.
 
 ## What's only tested
-- That the coupon dates are the right ones, that a purchase adds and a sale subtracts, and that a day's entry and the printed report list the right postings. These are compared with two separate models.
+- That the coupon dates are the right ones, that fair trades are accepted, and that a day's entry and the printed report list the right postings. The book is compared with a plain model, and the program's reports with exact fractions.
 - That the files survive a kill, a power loss and a failing disk, that damage is noticed, and that commands which run at once take turns. These run on a simulated machine, and test/crash.py also kills the real program.

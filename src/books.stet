@@ -81,6 +81,21 @@ pub fn Book.add_trade(edit self, trade: Trade) -> Outcome {
   claim if (old self).trades.has(trade.reference) { identical(self, old self) }
   claim if succeeds { @trades.get(trade.reference) == trade }
 
+  // A purchase adds to the holding from its settlement day on, and a sale takes from it.
+  claim if succeeds and result is :added {
+    every day: Day {
+      @positions[trade.bond].holdings.face_on(day)
+        == (old self).positions[trade.bond].holdings.face_on(day)
+          + if day < trade.settles.day_number() {
+            0
+          } else if trade.side is :buy {
+            trade.face
+          } else {
+            -trade.face
+          }
+    }
+  }
+
   // No trade changes what was held on a day that has been accrued.
   claim if @is_closed(trade.settles.day_number()) { identical(self, old self) }
 
