@@ -274,3 +274,55 @@ test "a full disk stops the accrual, but not a report" with scenarios {
     expect posted("A").size == 234
   })
 }
+
+// The program of January 2027 wrote this book, by running these commands. It has each frequency, a
+// leap day, short months, a half cent, the largest position, a sell-out and two maturities.
+//
+// Replay works every posting out again. So if these tests fail, the change has made users' books
+// unreadable: mend the program, and never write the book again.
+const old_book = embed "golden/book/"
+const old_commands: [u8] = embed "golden/commands.txt"
+
+fn restore_old_book() {
+  for (name, contents) in old_book { write_file("book/{name}", contents) }
+}
+
+fn total(command: Str) -> Text {
+  words = output(command).words().map(word => "{word}")
+  words[words.size - 1]
+}
+
+test "a book from an earlier version still shows its postings" with scenarios {
+  with_tool(() => {
+    restore_old_book()
+    for (bond, days, posted_in_all) in [
+      ("MONTHLY", 128, "43.30"),
+      ("QUARTERLY", 173, "57.73"),
+      ("SEMIANNUAL", 249, "27342.05"),
+      ("ANNUAL", 370, "1010958904109.58"),
+      ("HALF-CENT", 182, "0.51"),
+      ("UNHELD", 0, "0.00"),
+    ] {
+      expect posted(bond).size == days
+      expect total("postings {bond}") == posted_in_all
+    }
+
+    expect total("postings MONTHLY --period 2024-02-29") == "10.31"
+    expect total("postings SEMIANNUAL --period 2024-02-28") == "21250.00"
+    expect total("postings ANNUAL --period 2024-02-28") == "1000000000000.00"
+  })
+}
+
+test "a book from an earlier version knows what it has booked, and goes on" with scenarios {
+  with_tool(() => {
+    restore_old_book()
+    for command in old_commands.utf8_lossy().lines() {
+      said = output(command)
+      expect said.contains(" is already ") or said.starts_with("nothing is left to accrue")
+    }
+
+    // A purchase that was booked ahead settles on the second of these days.
+    expect output("accrue 2024-05-07")
+      == "accrued 2024-05-06: 86.95 on 2 positions\naccrued 2024-05-07: 87.14 on 2 positions\n"
+  })
+}

@@ -1,0 +1,2 @@
+
+1962278418 50785 452 2 549
