@@ -1,7 +1,8 @@
 #!/usr/bin/env python3
 """Runs the built program on a fund's book, killing it again and again as it accrues.
 
-Every posting is then compared with one worked out in exact fractions.
+Every posting is then compared with one worked out in exact fractions, and so are the reports for
+ranges of dates and for coupon periods.
 """
 import calendar
 import math
@@ -53,7 +54,14 @@ def expected_rows(rate, per_year, matures, trades):
                 earned += Fraction(coupon, len(days))
                 carried = f"0.{math.floor(earned % 1 * 10_000):04}"
                 rows.append([str(day), money(face), money(math.floor(earned) - before), carried])
-    return rows + [["total", money(math.floor(earned))]]
+    return rows
+
+
+def check_report(name, rows, first, last, *options):
+    shown = [row for row in rows if str(first) <= row[0] <= str(last)]
+    total = sum(int(row[2].replace(".", "")) for row in shown)
+    printed = [line.split() for line in run("postings", name, *options).splitlines()[2:]]
+    assert printed == shown + [["total", money(total)]], f"postings {name} {options} is wrong"
 
 
 def add_position(name, rate, pays, matures, trades):
@@ -61,7 +69,7 @@ def add_position(name, rate, pays, matures, trades):
     for number, (settles, cents) in enumerate(trades):
         side = "buy" if cents > 0 else "sell"
         run(side, name, money(abs(cents)), "--settles", settles, "--ref", f"{name}/{number}")
-    return expected_rows(rate, PER_YEAR[pays], matures, trades)
+    return expected_rows(rate, PER_YEAR[pays], matures, trades), coupon_dates(matures, PER_YEAR[pays])
 
 
 def random_trades():
@@ -101,7 +109,12 @@ while kills < 40:
 run("accrue", LAST)
 assert kills > 0, "no run was killed"
 assert announced == sorted(set(announced)), "a day was announced twice"
-for name, rows in expected.items():
-    printed = [line.split() for line in run("postings", name).splitlines()[2:]]
-    assert printed == rows, f"the postings of {name} are wrong"
-print(f"{sum(len(rows) - 1 for rows in expected.values())} postings are right after {kills} kills")
+for name, (rows, coupons) in expected.items():
+    check_report(name, rows, FIRST, LAST)
+    first, last = sorted(FIRST + ONE_DAY * rng.randrange((LAST - FIRST).days) for _ in range(2))
+    check_report(name, rows, first, last, "--from", first, "--to", last)
+    check_report(name, rows, first, LAST, "--from", first)
+    check_report(name, rows, FIRST, last, "--to", last)
+    start, end = rng.choice([pair for pair in zip(coupons, coupons[1:]) if pair[0] <= LAST])
+    check_report(name, rows, start, end - ONE_DAY, "--period", rng.choice([start, end - ONE_DAY]))
+print(f"{sum(len(rows) for rows, _ in expected.values())} postings are right after {kills} kills")
