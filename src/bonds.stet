@@ -1,4 +1,6 @@
 // A bond's terms, and the coupons that follow from them.
+part proofs/calendar
+
 import time { Date }
 import ./money { Amount, Money, Rate }
 
@@ -36,9 +38,57 @@ pub data Period { start: Day, days: PeriodDays }
 
 pub fn Period.has(self, day: Day) -> Bool { @start <= day < @start + @days }
 
+spec fn months_apart(earlier: Date, later: Date) -> Int {
+  (later.year - earlier.year) * 12 + later.month - earlier.month
+}
+
+// The coupon calendar, as NOTES.md gives it. Coupons are paid in every month that's a whole number
+// of periods before maturity, on maturity's day of the month or as near as the month allows. If
+// maturity is a month's last day, so is every coupon date.
+pub spec fn Terms.pays_on(self, date: Date) -> Bool {
+  months_left = months_apart(date, @matures)
+  month_end = time.days_in_month(date.year, date.month)
+  is_at_month_end = @matures.day == time.days_in_month(@matures.year, @matures.month)
+  is_coupon_month = match @frequency {
+    :annual => months_left % 12 == 0
+    :semiannual => months_left % 6 == 0
+    :quarterly => months_left % 3 == 0
+    :monthly => true
+  }
+
+  months_left >= 0
+    and is_coupon_month
+    and date.day == if is_at_month_end { month_end } else { min(@matures.day, month_end) }
+}
+
+pub spec fn Terms.is_coupon_day(self, day: Int) -> Bool {
+  opaque
+  Day.of(day) is some(number) and @pays_on(Date.from_day_number(number))
+}
+
+// One of this bond's periods runs from a coupon date up to the very next one.
+pub spec fn Terms.has_period(self, period: Period) -> Bool {
+  end = period.start + period.days
+  @is_coupon_day(period.start)
+    and @is_coupon_day(end)
+    and every day in period.start + 1..end { not @is_coupon_day(day) }
+}
+
+// No day earns interest towards two coupons.
+pub proof fn periods_never_overlap(terms: Terms, one: Period, other: Period, day: Day) {
+  require terms.has_period(one), terms.has_period(other), one.has(day), other.has(day)
+
+  claim one == other
+}
+
 // The coupon date that is `count` periods before maturity, or none if that's before the year 0.
 // Each is counted from maturity, so that a short month doesn't move the ones before it.
 fn Terms.coupon_date(self, count: Int) -> Date? {
+  proved require 0 <= count <= 120_000
+  spec months = count * (12 / @frequency.per_year)
+  claim (result is none) == (months >= @matures.year * 12 + @matures.month)
+  claim if result is some(date) { @pays_on(date) and months_apart(date, @matures) == months }
+
   date = try @matures.plus_months(-count * (12 / @frequency.per_year))
   pays_at_month_end = @matures == @matures.year_month().last_day()
   if pays_at_month_end { date.year_month().last_day() } else { date }
@@ -47,7 +97,14 @@ fn Terms.coupon_date(self, count: Int) -> Date? {
 // The period that includes this date. It's none from maturity on, and if the period would begin
 // before the year 0.
 pub fn Terms.period_on(self, date: Date) -> Period? {
-  claim if result is some(period) { period.has(date.day_number()) }
+  claim never panics
+  claim if result is some(period) { period.has(date.day_number()) and @has_period(period) }
+
+  // No day is left out, from the first coupon date in the calendar up to maturity.
+  claim if date >= @matures { result is none }
+  claim every paid: Date {
+    if @pays_on(paid) and paid <= date < @matures { result is not none }
+  }
 
   if date >= @matures { return none }
   months_left = date.year_month().months_until(@matures.year_month())
@@ -56,5 +113,8 @@ pub fn Terms.period_on(self, date: Date) -> Period? {
 
   start = try @coupon_date(count)
   end = try @coupon_date(count - 1)
+  proof next_coupon_ends_a_period(self, start, end)
+  proof time.epoch_day_is_monotonic(date, start)
+  proof time.epoch_day_is_monotonic(date, end)
   Period { start: start.day_number(), days: time.days_between(start, end) }
 }

@@ -1,0 +1,39 @@
+// Lemmas on the coupon calendar.
+part of bonds
+
+// Two coupon dates that are one period apart have a PeriodDays between them, and no other coupon.
+proof fn next_coupon_ends_a_period(terms: Terms, start: Date, end: Date) {
+  require terms.pays_on(start), terms.pays_on(end)
+  require months_apart(start, end) == 12 / terms.frequency.per_year
+
+  claim PeriodDays.of(end.day_number() - start.day_number()) is not none
+  claim terms.is_coupon_day(start.day_number()) and terms.is_coupon_day(end.day_number())
+  claim every day in start.day_number() + 1..end.day_number() { not terms.is_coupon_day(day) }
+
+  time.epoch_day_round_trip(start)
+  time.epoch_day_round_trip(end)
+  period_length(terms, start, end)
+  prove every day in start.day_number() + 1..end.day_number() { not terms.is_coupon_day(day) } by {
+    time.date_round_trip_from_day(day)
+    time.epoch_day_is_monotonic(start, Date.from_day_number(day))
+    time.epoch_day_is_monotonic(Date.from_day_number(day), end)
+    nothing_between(terms, start, Date.from_day_number(day), end)
+  }
+}
+
+proof fn nothing_between(terms: Terms, start: Date, date: Date, end: Date) {
+  require terms.pays_on(start), terms.pays_on(end)
+  require months_apart(start, end) == 12 / terms.frequency.per_year
+
+  claim if start < date < end { not terms.pays_on(date) }
+}
+
+proof fn period_length(terms: Terms, start: Date, end: Date) {
+  require terms.pays_on(start), terms.pays_on(end)
+  require months_apart(start, end) == 12 / terms.frequency.per_year
+
+  claim PeriodDays.of(end.day_number() - start.day_number()) is not none by {
+    cases terms.frequency
+    cases start.month
+  }
+}
