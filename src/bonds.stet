@@ -74,6 +74,11 @@ pub spec fn Terms.has_period(self, period: Period) -> Bool {
     and every day in period.start + 1..end { not @is_coupon_day(day) }
 }
 
+// The bond has a coupon date on or before this day, and hasn't matured.
+pub spec fn Terms.is_in_term(self, day: Int) -> Bool {
+  day < @matures.day_number() and any paid: Day { paid <= day and @is_coupon_day(paid) }
+}
+
 // No day earns interest towards two coupons.
 pub proof fn periods_never_overlap(terms: Terms, one: Period, other: Period, day: Day) {
   require terms.has_period(one), terms.has_period(other), one.has(day), other.has(day)
@@ -101,9 +106,16 @@ pub fn Terms.period_on(self, date: Date) -> Period? {
   claim if result is some(period) { period.has(date.day_number()) and @has_period(period) }
 
   // No day is left out, from the first coupon date in the calendar up to maturity.
-  claim if date >= @matures { result is none }
-  claim every paid: Date {
-    if @pays_on(paid) and paid <= date < @matures { result is not none }
+  claim (result is not none) == @is_in_term(date.day_number())
+
+  proof time.epoch_day_is_monotonic(date, @matures)
+  prove every paid: Day {
+    if paid <= date.day_number() and @is_coupon_day(paid) {
+      @pays_on(Date.from_day_number(paid)) and Date.from_day_number(paid) <= date
+    }
+  } by {
+    time.date_round_trip_from_day(paid)
+    time.epoch_day_is_monotonic(date, Date.from_day_number(paid))
   }
 
   if date >= @matures { return none }

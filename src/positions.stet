@@ -17,6 +17,18 @@ pub type Position {
       and every day, _ in current.postings { @last_posted is some(last) and day <= last }
   }
 
+  // The coupon is spread over one of the bond's own periods, the one with the latest posting.
+  claim if @last_posted is some(last) {
+    @latest is some(current) and @terms.has_period(current.period) and current.period.has(last)
+  } else {
+    @latest is none
+  }
+
+  // Nothing is held before the bond's first period, so each day that earns interest has one.
+  claim every day: Day {
+    if @face_on(day) > 0 { @terms.is_in_term(day) }
+  }
+
 pub type OutsideTerm {}
 
 pub fn Position.new(terms: Terms) -> Position {
@@ -48,6 +60,7 @@ pub fn Position.accrue(edit self, day: Day) -> Posting? {
   proved require @is_unposted_from(day)
   claim @is_unposted_from(day + 1)
 
+  claim never panics
   claim (result is none) == ((old self).face_on(day) == 0)
   claim if result is none { identical(self, old self) }
 
@@ -57,6 +70,8 @@ pub fn Position.accrue(edit self, day: Day) -> Posting? {
       and posting.face == (old self).face_on(day)
       and posting.residue == @residue()
       and @latest is some(current)
+      and @terms.has_period(current.period)
+      and current.period.has(day)
       and current.postings.get(day) == posting
       and posting.amount.units * parts_per_cent + @residue()
         == (old self).residue() + daily_parts(@terms.coupon(posting.face), current.period.days)
