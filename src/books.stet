@@ -64,8 +64,28 @@ pub fn Book.new() -> Book {
 
 pub fn Book.is_closed(self, day: Day) -> Bool { @accrued_through is some(last) and day <= last }
 
+spec fn Book.has_same_positions(self, before: Book, apart_from: Name) -> Bool {
+  every name: Name {
+    name == apart_from or identical(@positions.get(name), before.positions.get(name))
+  }
+}
+
 pub fn Book.add_bond(edit self, name: Name, terms: Terms) -> Outcome {
   claim if (old self).positions.has(name) { identical(self, old self) }
+  claim fails == ((old self).positions.get(name) is some(position) and position.terms != terms)
+  claim if succeeds { (result is :repeated) == (old self).positions.has(name) }
+
+  // A new bond has these terms, and nothing held or carried.
+  claim if not (old self).positions.has(name) {
+    @positions.get(name) is some(position)
+      and position.terms == terms
+      and position.residue() == 0
+      and every day: Day { position.holdings.face_on(day) == 0 }
+  }
+
+  // Nothing else changes.
+  claim @has_same_positions(old self, apart_from: name)
+  claim identical(self, Book { ..old self, positions: @positions })
 
   if @positions.get(name) is some(position) {
     if position.terms != terms { fail Refusal.other_terms }
@@ -80,6 +100,21 @@ pub fn Book.add_trade(edit self, trade: Trade) -> Outcome {
   // A reference is booked only once.
   claim if (old self).trades.has(trade.reference) { identical(self, old self) }
   claim if succeeds { @trades.get(trade.reference) == trade }
+  claim if succeeds {
+    (result is :repeated) == (old self).trades.has(trade.reference)
+  }
+
+  // A fair trade is accepted, and so is a repeat. Any other changes nothing.
+  claim succeeds
+    == if (old self).trades.get(trade.reference) is some(booked) {
+      booked == trade
+    } else {
+      not (old self).is_closed(trade.settles.day_number())
+        and (old self).positions.get(trade.bond) is some(position)
+        and position.can_trade(trade.settles.day_number(), trade.change())
+    }
+
+  claim if fails { identical(self, old self) }
 
   // A purchase adds to the holding from its settlement day on, and a sale takes from it.
   claim if succeeds and result is :added {
@@ -95,6 +130,22 @@ pub fn Book.add_trade(edit self, trade: Trade) -> Outcome {
           }
     }
   }
+
+  // Its position keeps its terms, its postings and its residue, and nothing else changes.
+  claim if (old self).positions.get(trade.bond) is some(before) {
+    @positions.get(trade.bond) is some(after)
+      and after.terms == before.terms
+      and identical(after.latest, before.latest)
+      and after.last_posted == before.last_posted
+      and after.residue() == before.residue()
+  }
+
+  claim @has_same_positions(old self, apart_from: trade.bond)
+  claim every other: Name {
+    other == trade.reference or @trades.get(other) == (old self).trades.get(other)
+  }
+
+  claim @accrued_through == old @accrued_through
 
   // No trade changes what was held on a day that has been accrued.
   claim if @is_closed(trade.settles.day_number()) { identical(self, old self) }

@@ -22,6 +22,13 @@ pub fn Holdings.face_on(self, day: Day) -> Amount {
   if begun == 0 { 0 } else { @steps[begun - 1].face }
 }
 
+// After this change, from nothing to one trillion would be held on this day and every later one.
+pub spec fn Holdings.has_room_for(self, day: Day, change: Change) -> Bool {
+  every other: Day {
+    if other >= day { 0 <= @face_on(other) + change <= 1_000_000_000_000 }
+  }
+}
+
 fn changed(face: Amount, change: Change) -> Amount {
   total = face + change
   if total < 0 { fail OutOfRange.oversold }
@@ -32,11 +39,7 @@ fn changed(face: Amount, change: Change) -> Amount {
 // leave too little for a later sale that's already booked.
 pub fn Holdings.change_from(edit self, day: Day, change: Change) {
   claim if fails { identical(self, old self) }
-  claim if fails {
-    any other: Day {
-      other >= day and not 0 <= (old self).face_on(other) + change <= 1_000_000_000_000
-    }
-  }
+  claim if fails { not (old self).has_room_for(day, change) }
 
   claim if succeeds {
     every other: Day {

@@ -42,9 +42,14 @@ pub fn Position.face_on(self, day: Day) -> Amount {
   if day >= @terms.matures.day_number() { 0 } else { @holdings.face_on(day) }
 }
 
+pub spec fn Position.can_trade(self, day: Day, change: Change) -> Bool {
+  @terms.is_in_term(day) and @holdings.has_room_for(day, change)
+}
+
 pub fn Position.trade(edit self, settles: Date, change: Change) {
   claim if fails { identical(self, old self) }
   claim identical(self, Position { ..old self, holdings: @holdings })
+  claim succeeds == (old self).can_trade(settles.day_number(), change)
 
   if @terms.period_on(settles) is none { fail OutsideTerm {} }
   @holdings.change_from(settles.day_number(), change)
