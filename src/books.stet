@@ -23,6 +23,12 @@ fn Trade.change(self) -> Change {
   }
 }
 
+// What this trade has added to the holding of a bond by this day.
+spec fn Trade.cents_settled(self, bond: Name, day: Day) -> Int {
+  if @bond != bond or day < @settles.day_number() { return 0 }
+  if @side is :buy { @face.units } else { -@face.units }
+}
+
 // What one day's accrual posted. A bond that wasn't held that day has no posting.
 pub data DayPostings { date: Date, postings: List<(Name, Posting)> }
 
@@ -46,6 +52,17 @@ pub type Book {
   pub readonly first_settlement: Day?,
   pub readonly accrued_through: Day?,
 }
+  claim every _, trade in @trades { @positions.has(trade.bond) }
+
+  // What's held on a day is what's been bought by then, less what's been sold. Each reference
+  // counts once.
+  claim every name, position in @positions {
+    every day: Day {
+      position.holdings.face_on(day).units
+        == @trades.values().sum(trade => trade.cents_settled(name, day))
+    }
+  }
+
   // Nothing is posted for a day that's still open.
   claim every _, position in @positions {
     if position.last_posted is some(day) { @is_closed(day) }
