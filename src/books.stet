@@ -68,6 +68,26 @@ pub type Book {
     if position.last_posted is some(day) { @is_closed(day) }
   }
 
+  // Accrual begins at the earliest settlement, and nothing is held before it.
+  claim if @first_settlement is some(first) {
+    (every _, trade in @trades { first <= trade.settles.day_number() })
+      and any _, trade in @trades { first == trade.settles.day_number() }
+  } else {
+    @trades.is_empty()
+  }
+
+  claim if @accrued_through is some(last) { @first_settlement is some(first) and first <= last }
+  claim every _, position in @positions {
+    every day: Day {
+      if position.holdings.face_on(day) > 0 { @first_settlement is some(first) and first <= day }
+    }
+  }
+
+  // No day is closed while a position is still owed its interest.
+  claim if @accrued_through is some(last) {
+    every _, position in @positions { position.is_posted_before(last + 1) }
+  }
+
   // A day that has been accrued never opens again.
   claim every method {
     every day: Day {
@@ -206,7 +226,13 @@ pub fn Book.accrue_next_day(edit self) -> DayPostings {
   claim not (old self).is_closed(result.date.day_number())
   claim @accrued_through == result.date.day_number()
   claim @accrued_through == (old self).next_day()
-  claim if old @accrued_through is some(last) { result.date.day_number() == last + 1 }
+  claim if old @accrued_through is some(last) {
+    result.date.day_number() == last + 1
+  } else {
+    result.date.day_number() == @first_settlement
+  }
+
+  claim @first_settlement == old @first_settlement and identical(@trades, old @trades)
 
   // Every position that's held that day is posted.
   claim every _, position in @positions {

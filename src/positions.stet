@@ -59,13 +59,25 @@ pub spec fn Position.is_unposted_from(self, day: Int) -> Bool {
   if @last_posted is some(last) { last < day } else { true }
 }
 
+// No earlier day on which something is held is still waiting for its posting.
+pub spec fn Position.is_posted_before(self, day: Int) -> Bool {
+  every earlier: Day {
+    if earlier < day and @is_unposted_from(earlier) { @face_on(earlier) == 0 }
+  }
+}
+
 // Posts one day's interest, if anything is held that day.
 pub fn Position.accrue(edit self, day: Day) -> Posting? {
   // Each posting is for a later day than the one before, so no day is posted twice.
   proved require @is_unposted_from(day)
   claim @is_unposted_from(day + 1)
 
+  // Nor is any day passed over.
+  proved require @is_posted_before(day)
+  claim @is_posted_before(day + 1)
+
   claim never panics
+  claim @terms == old @terms and identical(@holdings, old @holdings)
   claim (result is none) == ((old self).face_on(day) == 0)
   claim if result is none { identical(self, old self) }
 
