@@ -240,9 +240,39 @@ pub fn Book.accrue_next_day(edit self) -> DayPostings {
       or position.last_posted == result.date.day_number()
   }
 
+  // Each position moves on by that one day, and none comes or goes.
+  claim every name, before in old @positions {
+    @positions.get(name) is some(after) and after.is_one_day_on(before, result.date.day_number())
+  }
+
+  claim every name, _ in @positions { (old @positions).has(name) }
+
+  // The list, which is what's journaled and printed, has each posting that was made, once, and no
+  // other.
+  claim every name, position in @positions {
+    if position.posting_on(result.date.day_number()) is some(posting) {
+      result.postings.has((name, posting))
+    }
+  }
+
+  claim every (name, posting) in result.postings {
+    @positions.get(name) is some(position)
+      and position.posting_on(result.date.day_number()) == posting
+  }
+
+  claim result.postings.all_distinct(((name, _)) => name)
+
   day = @next_day() else panic("the caller checked that there's a next day")
   var postings = List<(Name, Posting)>()
   for name, edit position in @positions {
+    invariant every (listed, posting) in postings {
+      not _rest.has(listed)
+        and @positions.get(listed) is some(done)
+        and done.posting_on(day) == posting
+    }
+
+    invariant postings.all_distinct(((listed, _)) => listed)
+
     if position.accrue(day) is some(posting) { postings.push((name, posting)) }
   }
 

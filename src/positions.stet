@@ -66,6 +66,42 @@ pub spec fn Position.is_posted_before(self, day: Int) -> Bool {
   }
 }
 
+pub spec fn Position.posting_on(self, day: Day) -> Posting? {
+  if @latest is some(current) { current.postings.get(day) } else { none }
+}
+
+// All that accruing a day does to a position.
+pub spec fn Position.is_one_day_on(self, before: Position, day: Day) -> Bool {
+  if before.face_on(day) == 0 { return identical(self, before) }
+  current = @latest else return false
+  posting = current.postings.get(day) else return false
+
+  // The posting is on what's held that day, in the bond's own period.
+  is_for_the_day = @last_posted == day
+    and posting.face == before.face_on(day)
+    and @terms.has_period(current.period)
+    and current.period.has(day)
+
+  // No fraction is lost or made up, even where a new period begins.
+  is_exact = posting.residue == @residue()
+    and posting.amount.units * parts_per_cent + @residue()
+      == before.residue() + daily_parts(@terms.coupon(posting.face), current.period.days)
+
+  // A period's postings stay together, so the rule on their sum covers the whole period.
+  keeps_the_period = if before.latest is some(earlier) and earlier.period.has(day) {
+    current.period == earlier.period
+      and every other, kept in earlier.postings { current.postings.get(other) == kept }
+  } else {
+    true
+  }
+
+  @terms == before.terms
+    and identical(@holdings, before.holdings)
+    and is_for_the_day
+    and is_exact
+    and keeps_the_period
+}
+
 // Posts one day's interest, if anything is held that day.
 pub fn Position.accrue(edit self, day: Day) -> Posting? {
   // Each posting is for a later day than the one before, so no day is posted twice.
@@ -77,29 +113,9 @@ pub fn Position.accrue(edit self, day: Day) -> Posting? {
   claim @is_posted_before(day + 1)
 
   claim never panics
-  claim @terms == old @terms and identical(@holdings, old @holdings)
+  claim @is_one_day_on(old self, day)
+  claim result == @posting_on(day)
   claim (result is none) == ((old self).face_on(day) == 0)
-  claim if result is none { identical(self, old self) }
-
-  // No fraction is lost or made up, even where a new period begins.
-  claim if result is some(posting) {
-    @last_posted == day
-      and posting.face == (old self).face_on(day)
-      and posting.residue == @residue()
-      and @latest is some(current)
-      and @terms.has_period(current.period)
-      and current.period.has(day)
-      and current.postings.get(day) == posting
-      and posting.amount.units * parts_per_cent + @residue()
-        == (old self).residue() + daily_parts(@terms.coupon(posting.face), current.period.days)
-  }
-
-  // A period's postings stay together, so the rule on their sum covers the whole period.
-  claim if old @latest is some(before) and before.period.has(day) {
-    @latest is some(current)
-      and current.period == before.period
-      and every other, posting in before.postings { current.postings.get(other) == posting }
-  }
 
   face = @face_on(day)
   if face == 0 { return none }
