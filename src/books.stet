@@ -1,7 +1,7 @@
 // The book: every bond's position, and the trades that made it. Nothing here touches a file.
 import time { Date }
 import ./accrual { Posting }
-import ./bonds { Day, Terms }
+import ./bonds { Day, Period, Terms }
 import ./holdings { Change, OutOfRange }
 import ./money { Amount }
 import ./positions { OutsideTerm, Position }
@@ -278,4 +278,37 @@ pub fn Book.accrue_next_day(edit self) -> DayPostings {
 
   @accrued_through = day
   DayPostings { date: Date.from_day_number(day), postings }
+}
+
+// The rule that the book exists for, whatever bonds, trades and days came before: once the last day
+// of a coupon period is accrued, a position that was the same on each day of it has a posting for
+// each, and they add up to the coupon.
+pub proof fn a_period_adds_up_to_its_coupon(book: Book, name: Name, period: Period, face: Amount) {
+  require book.positions.has(name), face > 0
+
+  spec position = book.positions[name]
+
+  require position.terms.has_period(period)
+  require book.accrued_through == period.start + period.days - 1
+  require every day: Day {
+    if period.has(day) { position.face_on(day) == face }
+  }
+
+  claim position.latest is some(current)
+    and current.period == period
+    and current.postings.size == period.days
+    and current.posted_cents() == position.terms.coupon(face).units
+
+  if position.latest is some(current) and book.accrued_through is some(last) {
+    prove position.face_on(last) == face
+    prove position.last_posted == last
+    bonds.periods_never_overlap(position.terms, current.period, period, last)
+    spec days = range_list(period.start, period.start + period.days)
+    prove every day in days { current.postings.has(day) }
+    pigeonhole_in_range(current.postings.keys(), day => day, period.start, last + 1)
+    pigeonhole(days, day => day, current.postings.keys())
+    prove current.postings.size == period.days
+    prove every _, posting in current.postings { posting.face == face }
+    prove current.is_unchanged_at(face)
+  }
 }

@@ -24,6 +24,19 @@ pub type Position {
     @latest is none
   }
 
+  // So far in that period, each day on which something was held has a posting on just that amount.
+  claim if @latest is some(current) {
+    every day: Day {
+      if current.period.has(day) and not @is_unposted_from(day) {
+        if current.postings.get(day) is some(posting) {
+          posting.face == @face_on(day)
+        } else {
+          @face_on(day) == 0
+        }
+      }
+    }
+  }
+
   // Nothing is held before the bond's first period, so each day that earns interest has one.
   claim every day: Day {
     if @face_on(day) > 0 { @terms.is_in_term(day) }
@@ -47,6 +60,8 @@ pub spec fn Position.can_trade(self, day: Day, change: Change) -> Bool {
 }
 
 pub fn Position.trade(edit self, settles: Date, change: Change) {
+  proved require @is_unposted_from(settles.day_number())
+
   claim if fails { identical(self, old self) }
   claim identical(self, Position { ..old self, holdings: @holdings })
   claim succeeds == (old self).can_trade(settles.day_number(), change)
@@ -123,6 +138,10 @@ pub fn Position.accrue(edit self, day: Day) -> Posting? {
   if not (@latest is some(current) and current.period.has(day)) {
     period = @terms.period_on(Date.from_day_number(day))
       else panic("every day from a trade to maturity is in a period")
+    proof if @latest is some(earlier) and @last_posted is some(last) and period.has(last) {
+      bonds.periods_never_overlap(@terms, earlier.period, period, last)
+    }
+
     @latest = Accrual.new(@terms, period, @residue())
   }
 
