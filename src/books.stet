@@ -218,6 +218,26 @@ pub fn Book.is_behind(self, through: Date) -> Bool {
   @next_day() is some(day) and day <= through.day_number()
 }
 
+// This date is closed, or there's nothing to accrue up to it, as no trade settles by then.
+pub spec fn Book.has_reached(self, through: Date) -> Bool {
+  @is_closed(through.day_number())
+    or every _, trade in @trades { trade.settles.day_number() > through.day_number() }
+}
+
+// It has each posting that the book made for its day, once, and no other.
+pub spec fn DayPostings.lists_postings_of(self, book: Book) -> Bool {
+  day = @date.day_number()
+  has_each = every name, position in book.positions {
+    if position.posting_on(day) is some(posting) { @postings.has((name, posting)) }
+  }
+
+  has_no_other = every (name, posting) in @postings {
+    book.positions.get(name) is some(position) and position.posting_on(day) == posting
+  }
+
+  has_each and has_no_other and @postings.all_distinct(((name, _)) => name)
+}
+
 // Accrues every position for the next day.
 pub fn Book.accrue_next_day(edit self) -> DayPostings {
   require @next_day() is not none
@@ -247,20 +267,8 @@ pub fn Book.accrue_next_day(edit self) -> DayPostings {
 
   claim every name, _ in @positions { (old @positions).has(name) }
 
-  // The list, which is what's journaled and printed, has each posting that was made, once, and no
-  // other.
-  claim every name, position in @positions {
-    if position.posting_on(result.date.day_number()) is some(posting) {
-      result.postings.has((name, posting))
-    }
-  }
-
-  claim every (name, posting) in result.postings {
-    @positions.get(name) is some(position)
-      and position.posting_on(result.date.day_number()) == posting
-  }
-
-  claim result.postings.all_distinct(((name, _)) => name)
+  // The list is what's journaled and printed.
+  claim result.lists_postings_of(self)
 
   day = @next_day() else panic("the caller checked that there's a next day")
   var postings = List<(Name, Posting)>()

@@ -13,9 +13,36 @@ claim every entry: Entry { bytes.try_decode<Entry>(bytes.encode(entry)) == entry
 
 pub type Request = add_bond(Name, Terms) | add_trade(Trade) | accrue_through(Date)
 
+pub spec fn Request.is_done_in(self, book: Book) -> Bool {
+  match self {
+    :add_bond(name, terms) => book.positions.get(name)?.terms == terms
+    :add_trade(trade) => book.trades.get(trade.reference) == trade
+    :accrue_through(last) => book.has_reached(last)
+  }
+}
+
+pub spec fn Request.calls_for(self, entry: Entry) -> Bool {
+  match self {
+    :add_bond(name, terms) => entry is :bond(added, its) and added == name and its == terms
+    :add_trade(trade) => entry is :trade(booked) and booked == trade
+    :accrue_through(last) => entry is :day(posted) and posted.date.day_number() <= last.day_number()
+  }
+}
+
 // Makes the next change that a request calls for, and returns its entry. It returns none once the
 // book has all that was asked for, so a request that a crash cut short can be made again.
 pub fn advance(edit book: Book, request: Request) -> Entry? {
+  // It stops only when the book has what was asked for, and then it changes nothing.
+  claim if succeeds and result is none { identical(book, old book) and request.is_done_in(book) }
+
+  // An entry records the change that was asked for, and a day is never past the date asked for.
+  claim if succeeds and result is some(entry) { request.calls_for(entry) }
+  claim if succeeds and result is some(:day(posted)) {
+    book.accrued_through == posted.date.day_number() and posted.lists_postings_of(book)
+  }
+
+  claim if request is :accrue_through(_) { succeeds }
+
   match request {
     :add_bond(name, terms) => if book.add_bond(name, terms) is :added { return :bond(name, terms) }
     :add_trade(trade) => if book.add_trade(trade) is :added { return :trade(trade) }

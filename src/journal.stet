@@ -59,6 +59,23 @@ fn save(entry: Entry) {
 // Carries out a request, once other commands have finished with the book. Each entry is reported
 // when it's on disk. Returns whether there was anything to do.
 pub fn carry_out(folder: Path, request: Request, report: fn(Entry)) -> Bool {
+  // It journals only what was asked for, so an accrual goes no further than its date.
+  claim before save(entry) { request.calls_for(entry) }
+
+  // It goes on until the book has all that was asked for, and each change on the way is saved.
+  claim if succeeds {
+    last entries.advance(_, asked) returned none and asked == request
+  }
+
+  claim if succeeds {
+    after entries.advance returned some(entry) { save(entry) returned _ }
+  }
+
+  // Nothing is refused or called a repeat on the word of an entry that a crash could take back.
+  claim before entries.advance(_, _) {
+    last wal.last_seq returned number and wal.wait_synced(number) returned true
+  }
+
   if request is :add_bond(_, _) { io.make_folders(folder) } else { check_exists(folder) }
   _lock = io.lock("{folder}/")
 
