@@ -60,6 +60,9 @@ pub fn replay(edit book: Book, entry: Entry) -> Bool {
     not (old book).is_closed(posted.date.day_number()) and book.is_closed(posted.date.day_number())
   }
 
+  // So is a day that has lost a posting, or gained one, or has one that differs.
+  claim if entry is :day(posted) and result { posted.lists_postings_of(book) }
+
   match entry {
     :bond(name, terms) => book.add_bond(name, terms) == :added
     :trade(trade) => book.add_trade(trade) == :added

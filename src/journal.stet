@@ -11,6 +11,11 @@ import ./entries { Entry, Request }
 const log_name = "journal"
 
 fn replay_record(edit book: Book, record: [u8], visit: fn(Entry)) -> Bool {
+  // A record that can't be read, or that the book rejects, is never passed over.
+  claim if result {
+    bytes.try_decode<Entry>(record) is some(entry) and entries.replay(entry: entry) returned true
+  }
+
   entry = bytes.try_decode<Entry>(record) else return false
   visit(entry)
   entries.replay(edit book, entry)
