@@ -54,7 +54,7 @@ pub type Accrual {
     }
   }
 
-pub spec fn Accrual.is_unchanged_at(self, face: Amount) -> Bool {
+spec fn Accrual.is_unchanged_at(self, face: Amount) -> Bool {
   every _, posting in @postings { posting.face == face }
 }
 

@@ -311,12 +311,13 @@ pub proof fn a_period_adds_up_to_its_coupon(book: Book, name: Name, period: Peri
     prove position.face_on(last) == face
     prove position.last_posted == last
     bonds.periods_never_overlap(position.terms, current.period, period, last)
+
+    // Every day of the period has a posting, and no other day has, so there are as many of each.
     spec days = range_list(period.start, period.start + period.days)
     prove every day in days { current.postings.has(day) }
     pigeonhole_in_range(current.postings.keys(), day => day, period.start, last + 1)
     pigeonhole(days, day => day, current.postings.keys())
     prove current.postings.size == period.days
     prove every _, posting in current.postings { posting.face == face }
-    prove current.is_unchanged_at(face)
   }
 }

@@ -14,9 +14,6 @@ proof fn next_coupon_ends_a_period(terms: Terms, start: Date, end: Date) {
   time.epoch_day_round_trip(end)
   period_length(terms, start, end)
   prove every day in start.day_number() + 1..end.day_number() { not terms.is_coupon_day(day) } by {
-    time.date_round_trip_from_day(day)
-    time.epoch_day_is_monotonic(start, Date.from_day_number(day))
-    time.epoch_day_is_monotonic(Date.from_day_number(day), end)
     nothing_between(terms, start, Date.from_day_number(day), end)
   }
 }
