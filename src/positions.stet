@@ -52,6 +52,9 @@ pub fn Position.residue(self) -> Residue { @latest?.residue else 0 }
 
 // The bond is redeemed at maturity, so nothing is held from then on.
 pub fn Position.face_on(self, day: Day) -> Amount {
+  // Other claims rest on this, so it's tied to the calendar: all that's held in the term counts.
+  claim result == if @terms.is_in_term(day) { @holdings.face_on(day) } else { 0 }
+
   if day >= @terms.matures.day_number() { 0 } else { @holdings.face_on(day) }
 }
 
