@@ -32,17 +32,26 @@ Build it with `stet build -o tmp/accrual`, and put that program on your PATH.
 NOTES.md has the day count and the other conventions. The journal keeps everything: 500 positions over 30 years make 200 MB, and a command then takes about a second.
 
 ## What's proved
-- A coupon is face × rate ÷ coupons a year, to the nearest cent.
-- If every day of a period is posted on the same face amount, those postings add up to exactly its coupon, whatever residue came before.
-- The residue is always from zero to below one cent. A posting and the new residue add up to exactly the old residue and that day's interest.
-- Each accrual takes the day after the last, and posts every position that's held that day. No position is posted twice for a day, and replay rejects a journal that has a day twice.
-- A journal entry reads back as it was written, and replaying it on the book as it stood makes the very same change.
-- No bond, trade or day is announced as added until the journal has confirmed that it's on disk.
-- A purchase adds to the holding from its settlement day on, a sale takes from it, and it's never negative. A reference that's already booked changes nothing, and nor does a trade for a closed day.
+Of the book in memory, after any bonds, trades and days:
+- **Coupons.** A coupon is face × rate ÷ coupons a year, to the nearest cent. A period runs from one of the coupon dates that NOTES.md describes to the very next one. Periods never overlap, and every day is in one, from the first coupon date in the calendar up to maturity.
+- **The sum.** When a period's last day has been accrued, a position that was the same on each of its days has one posting for each, and they add up to exactly its coupon, whatever residue came before.
+- **The residue** starts at zero and is always from zero to below one cent. A posting and the new residue add up to exactly the old residue and that day's interest, on what's held that day, in the bond's own period.
+- **Days.** Accrual begins at the earliest settlement, takes each next day in turn, and posts every position that's held that day. No position is posted twice for a day. The day's entry lists each posting that was made, once, and no other.
+- **Trades.** What's held on a day is what's been bought by then less what's been sold, with each reference counted once, and it's never negative. A new trade is accepted just when its bond is in the book, its day is open and in the bond's term, and the holding stays from zero to one trillion from then on. A repeat or a refusal changes nothing.
+- **Nothing else moves.** A trade or a new bond leaves the other positions alone, and a trade leaves its own position's postings and residue alone.
+
+Of the journal:
+- A request that succeeds has gone on until the book has all that it asked for, and has saved each change. It journals nothing else. So an accrual reaches its date, unless no trade settles by then, and goes no further.
+- An entry reads back as it was written, and replaying it on the book as it stood makes the very same change. Replay rejects a record that isn't an entry, a day that's there twice, and a day whose postings aren't the ones that it works out.
+- No bond, trade or day is announced as added until the journal has confirmed that it's on disk. Nor is a request checked against the book until the journal has confirmed what it already holds.
+
+The proofs stop at the command line, at the printed text, and at the journal's files: they take server/wal's word for what's on disk, and don't show that it hands every record back in order. They're about calls that return. Only finding a period and accruing one position are also proved not to panic.
 
 ## What's checked as it runs
-Replay works out every posting again, and the command stops if one differs from the journal's.
+Replay works out every posting again, and the command stops if one differs from the journal's. Amounts, rates, names and dates are checked as they're read.
 
 ## What's only tested
-- That the coupon dates are the right ones, that fair trades are accepted, and that a day's entry and the printed report list the right postings. The book is compared with a plain model, and the program's reports with exact fractions.
+- That the command line becomes the right request, that a refusal gives the right reason, and that a date after today needs `--ahead`.
+- That a report has the right rows and total, for a range or a period. The book and its reports are compared with a plain model, which has each frequency, a leap day and the largest position, and the built program's reports with exact fractions.
 - That the files survive a kill, a power loss and a failing disk, that damage is noticed, and that commands which run at once take turns. These run on a simulated machine, and test/crash.py also kills the real program.
+- That a book from an earlier version still opens and goes on. src/golden has one from January 2027.
