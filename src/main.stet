@@ -6,6 +6,7 @@ import io
 import system
 import time { Date }
 import zone
+import server/wal
 import ./bonds { Frequency, Terms }
 import ./books { Name, Refusal, Side, Trade, TradedFace }
 import ./entries { Entry, Request }
@@ -61,6 +62,9 @@ AccrueOptions is cli.Cli
 PostingsOptions is cli.Cli {
   from as "--from DATE", to as "--to DATE", period as "--period DATE"
 }
+
+// Every record goes through `save`, once, so the claims on what's saved cover the whole journal.
+claim before wal.write(_) inside journal.save { not wal.write called }
 
 // No change is announced until it's on disk.
 claim before announce(entry) { journal.save(entry) returned _ }
