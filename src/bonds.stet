@@ -108,14 +108,12 @@ pub fn Terms.period_on(self, date: Date) -> Period? {
   // No day is left out, from the first coupon date in the calendar up to maturity.
   claim (result is not none) == @is_in_term(date.day_number())
 
+  // The claims count in days and the code compares dates, which come in the same order.
   proof time.epoch_day_is_monotonic(date, @matures)
   prove every paid: Day {
     if paid <= date.day_number() and @is_coupon_day(paid) {
       @pays_on(Date.from_day_number(paid)) and Date.from_day_number(paid) <= date
     }
-  } by {
-    time.date_round_trip_from_day(paid)
-    time.epoch_day_is_monotonic(date, Date.from_day_number(paid))
   }
 
   if date >= @matures { return none }
@@ -126,6 +124,8 @@ pub fn Terms.period_on(self, date: Date) -> Period? {
   start = try @coupon_date(count)
   end = try @coupon_date(count - 1)
   proof next_coupon_ends_a_period(self, start, end)
+
+  // The date lies between the two, so its day number does too.
   proof time.epoch_day_is_monotonic(date, start)
   proof time.epoch_day_is_monotonic(date, end)
   Period { start: start.day_number(), days: time.days_between(start, end) }

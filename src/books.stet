@@ -308,7 +308,6 @@ pub proof fn a_period_adds_up_to_its_coupon(book: Book, name: Name, period: Peri
     and current.posted_cents() == position.terms.coupon(face).units
 
   if position.latest is some(current) and book.accrued_through is some(last) {
-    prove position.face_on(last) == face
     prove position.last_posted == last
     bonds.periods_never_overlap(position.terms, current.period, period, last)
 

@@ -10,6 +10,7 @@ proof fn next_coupon_ends_a_period(terms: Terms, start: Date, end: Date) {
   claim terms.is_coupon_day(start.day_number()) and terms.is_coupon_day(end.day_number())
   claim every day in start.day_number() + 1..end.day_number() { not terms.is_coupon_day(day) }
 
+  // Each end's day number leads back to its date.
   time.epoch_day_round_trip(start)
   time.epoch_day_round_trip(end)
   period_length(terms, start, end)
