@@ -2,7 +2,7 @@
 import time
 import server/scenarios {
   CommandResult, check_all_or_nothing, check_concurrent, power_loss, read_file_bytes, remove_file,
-  run_command, set_disk_fault, write_file,
+  run_command, set_disk_fault, start_command, write_file,
 }
 
 // The coupon is 1% of the face amount, on the 15th of each month.
@@ -272,6 +272,19 @@ test "a full disk stops the accrual, but not a report" with scenarios {
     set_disk_fault(:ok)
     _ = output("accrue 2020-12-31")
     expect posted("A").size == 234
+  })
+}
+
+test "an accrual that can't print says so, and can be run again" with scenarios {
+  with_tool(() => {
+    start_book()
+    accrual = start_command("accrue 2020-05-16")
+    accrual.close_output()
+    expect accrual.wait_for_exit(10s) == 3
+    expect accrual.stderr().starts_with("accrual: \"standard output\": ")
+
+    _ = output("accrue 2020-05-16")
+    expect posted("A") == ["0.33", "0.33", "0.34", "0.32", "0.32"]
   })
 }
 
