@@ -115,6 +115,10 @@ fn print_postings(folder: Path, bond: Name, options: PostingsOptions) {
 }
 
 fn run(folder: Path, command: Command) {
+  // Output that's lost is a failure like any other. Only a report, which leaves nothing half done,
+  // may be ended by a closed pipe.
+  claim never uses Stdout except [io.write_stdout, print_postings]
+
   match command {
     :bond(name, options) => {
       terms = Terms { rate: options.rate, frequency: options.pays, matures: options.matures }

@@ -1,0 +1,54 @@
+#!/usr/bin/env python3
+"""Runs each kind of command on the built program with nowhere to print.
+
+It has to fail as README.md says, and running it again has to leave the same book as a good run.
+"""
+import os
+import signal
+import subprocess
+
+PROGRAM = os.environ["PROGRAM"]
+CHANGES = [
+    "bond A --rate 12 --pays monthly --matures 2030-05-15",
+    "buy A 1000 --settles 2020-04-15 --ref t1",
+    "sell A 400 --settles 2020-04-20 --ref t2",
+    "accrue 2020-05-20",
+]
+
+
+def run(book, command, stdout=subprocess.PIPE):
+    words = [PROGRAM, "--book", book, *command.split()]
+    return subprocess.run(words, stdout=stdout, stderr=subprocess.PIPE, text=True)
+
+
+def succeed(book, command):
+    ran = run(book, command)
+    assert ran.returncode == 0, f"{command}: {ran}"
+    return ran.stdout
+
+
+def expect_failure(book, command, stdout):
+    ran = run(book, command, stdout)
+    assert ran.returncode == 3 and 'accrual: "standard output"' in ran.stderr, f"{command}: {ran}"
+
+
+full_disk = os.open("/dev/full", os.O_WRONLY)
+reader, closed_pipe = os.pipe()
+os.close(reader)
+
+for command in CHANGES:
+    succeed("good", command)
+
+for book, stdout in [("full", full_disk), ("closed", closed_pipe)]:
+    for command in CHANGES:
+        expect_failure(book, command, stdout)
+        succeed(book, command)
+        expect_failure(book, command, stdout)  # Now it only has to say that there's nothing to do.
+    assert succeed(book, "postings A") == succeed("good", "postings A")
+
+for command in ["postings A", "--help"]:
+    expect_failure("good", command, full_disk)
+
+# A report leaves nothing half done, so it ends quietly when its reader does, as with `| head`.
+ran = run("good", "postings A", closed_pipe)
+assert ran.returncode == -signal.SIGPIPE and ran.stderr == "", ran
