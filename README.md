@@ -27,7 +27,7 @@ Build it with `stet build -o tmp/accrual`, and put that program on your PATH.
 - `postings` shows everything, a range of dates, or with `--period` the coupon period that includes a date.
 - The book is in the folder `book`, or the one that `--book` names. To back it up, copy the whole folder while no command is running.
 - **After a crash or a failure, run the same command again.** Nothing is done twice: `--ref` identifies a trade, and a day is only accrued once.
-- The exit code is 1 if the book refuses a request, 2 for a wrong command line, and 3 for any other failure, such as a full disk or a damaged journal.
+- The exit code is 1 if the book refuses a request, 2 for a wrong command line, and 3 for any other failure, such as a full disk, a damaged journal or output that can't be written. A change may have been made even so. A report that's piped to `head` ends quietly, as other commands do.
 
 NOTES.md has the day count and the other conventions. The journal keeps everything: 500 positions over 30 years make 200 MB, and a command then takes about a second.
 
@@ -54,4 +54,5 @@ Replay works out every posting again, and the command stops if one differs from 
 - That the command line becomes the right request, that a refusal gives the right reason, and that a date after today needs `--ahead`.
 - That a report has the right rows and total, for a range or a period. The book and its reports are compared with a plain model, which has each frequency, a leap day and the largest position, and the built program's reports with exact fractions.
 - That the files survive a kill, a power loss and a failing disk, that damage is noticed, and that commands which run at once take turns. These run on a simulated machine, and test/crash.py also kills the real program.
+- That a command fails if its output is lost (test/lost_output.py).
 - That a book from an earlier version still opens and goes on. src/golden has one from January 2027.

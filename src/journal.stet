@@ -63,7 +63,7 @@ fn save(entry: Entry) {
 
 // Carries out a request, once other commands have finished with the book. Each entry is reported
 // when it's on disk. Returns whether there was anything to do.
-pub fn carry_out(folder: Path, request: Request, report: fn(Entry)) -> Bool {
+pub fn carry_out<E>(folder: Path, request: Request, report: fn(Entry) fails E) -> Bool {
   // It journals only what was asked for, so an accrual goes no further than its date.
   claim before save(entry) { request.calls_for(entry) }
 

@@ -70,7 +70,7 @@ claim before wal.write(_) inside journal.save { not wal.write called }
 claim before announce(entry) { journal.save(entry) returned _ }
 
 fn announce(entry: Entry) {
-  Console.print(match entry {
+  print_line(match entry {
     :bond(name, _) => "added bond {name}"
     :trade(Trade { reference, side, face, bond, settles }) => {
       "booked {reference}: {side} {face} of {bond}, settling {settles}"
@@ -82,10 +82,10 @@ fn announce(entry: Entry) {
   })
 }
 
+fn print_line(line: Str) { io.write_stdout("{line}\n") }
+
 fn change(folder: Path, request: Request, if_unchanged: Str) {
-  if not journal.carry_out(folder, request, entry => announce(entry)) {
-    Console.print(if_unchanged)
-  }
+  if not journal.carry_out(folder, request, entry => announce(entry)) { print_line(if_unchanged) }
 }
 
 fn book_trade(folder: Path, side: Side, bond: Name, face: TradedFace, options: TradeOptions) {
@@ -131,8 +131,15 @@ fn run(folder: Path, command: Command) {
   }
 }
 
+// Prints the help, or what's wrong with the command line, and returns the exit code.
+fn report_usage(reason: cli.Error) -> u8 {
+  code = cli.report(reason)
+  if Stdout.flush() is :done { return code }
+  io.report(3, "accrual: \"standard output\": the help couldn't be written")
+}
+
 fn main() -> u8 {
-  options = cli.read<Options>("accrual") catch e { return cli.report(e) }
+  options = cli.read<Options>("accrual", prints_help: false) catch e { return report_usage(e) }
   run(options.book?.path() else "book", options.command) catch e {
     return match e {
       Refusal(refusal) => io.report(1, "accrual: {system.unquoted_line(refusal.message)}")
