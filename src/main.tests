@@ -261,6 +261,26 @@ test "a book that has lost a file isn't taken for no book" with scenarios {
   })
 }
 
+test "a copy of a book that stopped partway through the first file takes no change" with scenarios {
+  with_tool(() => {
+    start_book()
+    journal = read_file_bytes("book/journal.0") else panic("there's a journal")
+    at = journal.find_bytes("t2") else panic("the trade is there")
+    write_file("copy/journal.0", journal[..at])
+
+    ran = run_command("--book copy accrue 2020-05-14")
+    expect ran.exit_code == 3 and ran.stdout == ""
+  })
+}
+
+test "a book whose journal has been emptied isn't started afresh" with scenarios {
+  with_tool(() => {
+    start_book()
+    for half in 0..2 { write_file("book/journal.{half}", "") }
+    for command in ["postings A", add_a] { expect run_command(command).exit_code == 3 }
+  })
+}
+
 test "a full disk stops the accrual, but not a report" with scenarios {
   with_tool(() => {
     start_book()
