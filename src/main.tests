@@ -281,6 +281,79 @@ test "a book whose journal has been emptied isn't started afresh" with scenarios
   })
 }
 
+// What a copy that went wrong can do to a file.
+type Copied = whole | cut_short | empty | missing
+
+fn copy_file(name: Str, folder: Str, copied: Copied) {
+  contents = read_file_bytes("book/{name}") else panic("the book has {name}")
+
+  // A file may be padded after its last line.
+  used = contents.find_last('\n') else panic("{name} has a line")
+  match copied {
+    :whole => write_file("{folder}/{name}", contents)
+    :cut_short => write_file("{folder}/{name}", contents[..used / 2])
+    :empty => write_file("{folder}/{name}", "")
+    :missing => {}
+  }
+}
+
+const book_files: List<Text> = ["journal.0", "journal.1", "journal.end"]
+
+fn files_in(folder: Str) -> List<List<u8>?> {
+  book_files.map(name => read_file_bytes("{folder}/{name}"))
+}
+
+type Verdict = sound | refused | cannot_tell
+
+// The entries are in one of journal.0 and journal.1, and the other is a spare.
+table verdict_on(entries: Copied, spare: Copied, end: Copied) -> Verdict {
+  // This is also how a book looks before its first bond.
+  :empty or :missing | :empty or :missing | :missing => :cannot_tell
+  _                  | :missing           | _        => :refused
+  :whole             | _                  | _        => :sound
+  :cut_short         | _                  | :whole   => :refused
+  // This is also how a book looks after a crash.
+  :cut_short         | _                  | _        => :cannot_tell
+  _                  | _                  | _        => :refused
+}
+
+test "every command refuses a bad copy of a book, and leaves it as it is" with scenarios {
+  (has_entries, is_spare) = each(("journal.0", "journal.1"), ("journal.1", "journal.0"))
+  with_tool(() => {
+    if has_entries == "journal.0" { start_book() } else { restore_old_book() }
+    _ = output(add_a)
+    report = output("postings A")
+
+    for entries in Copied.all {
+      for spare in Copied.all {
+        for end in Copied.all {
+          folder = "{entries}-{spare}-{end}"
+          copy_file(has_entries, folder, entries)
+          copy_file(is_spare, folder, spare)
+          copy_file("journal.end", folder, end)
+          match verdict_on(entries, spare, end) {
+            :sound => {
+              expect output("--book {folder} {add_a}") == "A is already in the book\n"
+              expect output("--book {folder} postings A") == report
+            }
+            :refused => expect_refused(folder)
+            :cannot_tell => {}
+          }
+        }
+      }
+    }
+  })
+}
+
+fn expect_refused(folder: Str) {
+  before = files_in(folder)
+  for command in ["postings A", add_a, buy_a, "accrue 2020-05-14"] {
+    ran = run_command("--book {folder} {command}")
+    expect ran.exit_code == 3 and ran.stdout == "" and not ran.stderr.contains("there's no book")
+    expect files_in(folder) == before
+  }
+}
+
 test "a full disk stops the accrual, but not a report" with scenarios {
   with_tool(() => {
     start_book()
