@@ -25,7 +25,8 @@ Build it with `stet build -o tmp/accrual`, and put that program on your PATH.
 
 - `accrue DATE` accrues every day that's still due, up to that date. Those days are then closed to new trades, so a date after today needs `--ahead`.
 - `postings` shows everything, a range of dates, or with `--period` the coupon period that includes a date.
-- The book is in the folder `book`, or the one that `--book` names. To back it up, copy the whole folder while no command is running.
+- The book is in the folder `book`, or the one that `--book` names. To back it up, copy the whole folder while no command is running, and check that the copy is complete.
+- A book that has lost journal.0 or journal.1, or whose entries are damaged or cut short, is refused. But only journal.end says how long the journal should be, and a command writes that as it ends. So a lost ending goes unnoticed if journal.end is lost too, or if those entries came from a run that crashed and no command has changed the book since.
 - **After a crash or a failure, run the same command again.** Nothing is done twice: `--ref` identifies a trade, and a day is only accrued once.
 - The exit code is 1 if the book refuses a request, 2 for a wrong command line, and 3 for any other failure, such as a full disk, a damaged journal or output that can't be written. A change may have been made even so. A report that's piped to `head` ends quietly, as other commands do.
 
@@ -53,6 +54,6 @@ Replay works out every posting again, and the command stops if one differs from 
 ## What's only tested
 - That the command line becomes the right request, that a refusal gives the right reason, and that a date after today needs `--ahead`.
 - That a report has the right rows and total, for a range or a period. The book and its reports are compared with a plain model, which has each frequency, a leap day and the largest position, and the built program's reports with exact fractions.
-- That the files survive a kill, a power loss and a failing disk, that damage is noticed, and that commands which run at once take turns. These run on a simulated machine, and test/crash.py also kills the real program.
+- That the files survive a kill, a power loss and a failing disk, that damage and bad copies are noticed as described above, and that commands which run at once take turns. These run on a simulated machine, and test/crash.py also kills the real program.
 - That a command fails if its output is lost (test/lost_output.py).
 - That a book from an earlier version still opens and goes on. src/golden has one from January 2027.

@@ -21,17 +21,37 @@ fn replay_record(edit book: Book, record: [u8], visit: fn(Entry)) -> Bool {
   entries.replay(edit book, entry)
 }
 
-// Without this, a mistyped folder would be taken for a new, empty book.
-fn check_exists(folder: Path) {
-  if not io.exists("{folder}/{log_name}.0") and not io.exists("{folder}/{log_name}.1") {
-    fail error.other("there's no book in {folder}. Adding a bond starts one")
+// Waits for a turn with the book, and checks that its files are there. server/wal makes any that it
+// doesn't find, and would take a mistyped folder or a bad copy for a sound book with less in it.
+fn lock_book(folder: Path, shared: Bool = false, may_start: Bool = false) -> io.Lock {
+  if may_start { io.make_folders(folder) }
+  if not io.exists(folder) { fail no_book(folder) }
+  lock = io.lock("{folder}/", shared: shared)
+
+  // Both halves are made before either is written to, and the note of the end comes after that.
+  sizes = [0, 1].map(half => io.stat("{folder}/{log_name}.{half}")?.size)
+  if sizes.any(size => (size else 0) > 0) {
+    if sizes.find(none) is some(half) { fail bad_copy(folder, "journal.{half}") }
+  } else if io.exists("{folder}/{log_name}.end") {
+    fail bad_copy(folder, "its entries")
+  } else if not may_start {
+    fail no_book(folder)
   }
+
+  lock
+}
+
+fn no_book(folder: Path) -> error.Error {
+  error.other("there's no book in {folder}. Adding a bond starts one")
+}
+
+fn bad_copy(folder: Path, lost: LogLine) -> error.Error {
+  error.other("the book in {folder} has lost {lost}. Copy it again, or restore a backup")
 }
 
 // Replays the journal without changing it, and passes each entry to `visit` on the way.
 pub fn read_book(folder: Path, visit: fn(Entry)) -> Book {
-  check_exists(folder)
-  _lock = io.lock("{folder}/", shared: true)
+  _lock = lock_book(folder, shared: true)
 
   // A run that was killed may have left its last entry unsynced. What's shown has to last.
   for half in 0..2 { io.sync("{folder}/{log_name}.{half}") }
@@ -81,8 +101,7 @@ pub fn carry_out<E>(folder: Path, request: Request, report: fn(Entry) fails E) -
     last wal.last_seq returned number and wal.wait_synced(number) returned true
   }
 
-  if request is :add_bond(_, _) { io.make_folders(folder) } else { check_exists(folder) }
-  _lock = io.lock("{folder}/")
+  _lock = lock_book(folder, may_start: request is :add_bond(_, _))
 
   // The book changes just before its entry is saved. That's safe because a failure drops the book.
   var book = Book.new(), has_changed = false

@@ -1,8 +1,8 @@
 // These tests run the real main on a simulated machine.
 import time
 import server/scenarios {
-  CommandResult, check_all_or_nothing, check_concurrent, power_loss, read_file_bytes, remove_file,
-  run_command, set_disk_fault, start_command, write_file,
+  CommandResult, check_all_or_nothing, check_concurrent, main_host, power_loss, read_file_bytes,
+  remove_file, run_command, set_disk_fault, start_command, write_file,
 }
 
 // The coupon is 1% of the face amount, on the 15th of each month.
@@ -168,6 +168,11 @@ test "two commands at once act as if one ran after the other" with scenarios {
   })
 }
 
+test "a command that runs as the book is started never finds it half made" with scenarios {
+  other = each(add_a, Step.bond.command, buy_a, "postings A")
+  with_tool(() => check_concurrent(add_a, other, reads: read_all))
+}
+
 test "whatever fails, a day is posted for all positions or for none" with scenarios {
   with_tool(() => {
     start_book()
@@ -230,6 +235,17 @@ test "whatever fails as a book is started, it can be started again" with scenari
   })
 }
 
+test "a book that couldn't be started on a full disk can be once there's room" with scenarios {
+  room = each(0, 1, 15, 64, 79, 100, 4096)
+  with_tool(() => {
+    main_host().edit_disk(disk => { disk.free_bytes = room })
+    first = run_command(add_a)
+    main_host().edit_disk(disk => { disk.free_bytes = 1_000_000 })
+    expect output(add_a)
+      == if first.stdout == "" { "added bond A\n" } else { "A is already in the book\n" }
+  })
+}
+
 test "a journal that's damaged or cut short is refused, and left as it is" with scenarios {
   with_tool(() => {
     start_book()
@@ -251,12 +267,11 @@ test "a book that has lost a file isn't taken for no book" with scenarios {
   with_tool(() => {
     start_book()
     remove_file("book/journal.0")
-    for (command, problem) in [
-      ("postings A", "can't be read"),
-      ("accrue 2020-05-14", "is damaged"),
-    ] {
-      ran = run_command(command)
-      expect ran.exit_code == 3 and ran.stderr.contains("the journal {problem}")
+    for command in ["postings A", "accrue 2020-05-14"] {
+      expect run_command(command) == CommandResult {
+        exit_code: 3,
+        stderr: "accrual: the book in book has lost journal.0. Copy it again, or restore a backup\n",
+      }
     }
   })
 }
