@@ -42,8 +42,8 @@ Of the book in memory, after any bonds, trades and days:
 - **Nothing else moves.** A trade or a new bond leaves the other positions alone, and a trade leaves its own position's postings and residue alone.
 
 Of the journal:
-- A request that succeeds has gone on until the book has all that it asked for, and has saved each change. It journals nothing else. So an accrual reaches its date, unless no trade settles by then, and goes no further.
-- An entry reads back as it was written, and replaying it on the book as it stood makes the very same change. Replay rejects a record that isn't an entry, a day that's there twice, and a day whose postings aren't the ones that it works out.
+- A request that succeeds has gone on until the book has all that it asked for, and has saved each change, once. It journals nothing else. So an accrual reaches its date, unless no trade settles by then, and goes no further. A request is refused just when the book refuses it.
+- An entry reads back as it was written, and replaying it on the book as it stood makes the very same change. Replay rejects a record that isn't an entry, an entry that's there twice, a trade that the book would refuse, a day that isn't the next one, and a day whose postings aren't the ones that it works out.
 - No bond, trade or day is announced as added until the journal has confirmed that it's on disk. Nor is a request checked against the book until the journal has confirmed what it already holds.
 
 The proofs stop at the command line, at the printed text, and at the journal's files: they take server/wal's word for what's on disk, and don't show that it hands every record back in order. They're about calls that return. Only finding a period and accruing one position are also proved not to panic.
@@ -53,6 +53,7 @@ Replay works out every posting again, and the command stops if one differs from 
 
 ## What's only tested
 - That the command line becomes the right request, that a refusal gives the right reason, and that a date after today needs `--ahead`.
+- That a command works on the book that replay made, and stops if replay rejects a record.
 - That a report has the right rows and total, for a range or a period. The book and its reports are compared with a plain model, which has each frequency, a leap day and the largest position, and the built program's reports with exact fractions.
 - That the files survive a kill, a power loss and a failing disk, that damage and bad copies are noticed as described above, and that commands which run at once take turns. These run on a simulated machine, and test/crash.py also kills the real program.
 - That a command fails if its output is lost (test/lost_output.py).

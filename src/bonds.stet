@@ -11,6 +11,10 @@ pub table Frequency | per_year: Int {
   monthly           | 12
 }
 
+// A period is proved to be 12 / per_year months long. With nothing left over, a year has exactly
+// per_year periods, so its coupons come to the yearly rate.
+claim every frequency: Frequency { 12 % frequency.per_year == 0 }
+
 pub data Terms { rate: Rate, frequency: Frequency, matures: Date }
 
 // A rate of 100%, in the units of a Rate.

@@ -133,6 +133,13 @@ pub fn Book.add_bond(edit self, name: Name, terms: Terms) -> Outcome {
   :added
 }
 
+pub spec fn Book.accepts(self, trade: Trade) -> Bool {
+  if @trades.get(trade.reference) is some(booked) { return booked == trade }
+  not @is_closed(trade.settles.day_number())
+    and @positions.get(trade.bond) is some(position)
+    and position.can_trade(trade.settles.day_number(), trade.change())
+}
+
 pub fn Book.add_trade(edit self, trade: Trade) -> Outcome {
   // A reference is booked only once.
   claim if (old self).trades.has(trade.reference) { identical(self, old self) }
@@ -142,15 +149,7 @@ pub fn Book.add_trade(edit self, trade: Trade) -> Outcome {
   }
 
   // A fair trade is accepted, and so is a repeat. Any other changes nothing.
-  claim succeeds
-    == if (old self).trades.get(trade.reference) is some(booked) {
-      booked == trade
-    } else {
-      not (old self).is_closed(trade.settles.day_number())
-        and (old self).positions.get(trade.bond) is some(position)
-        and position.can_trade(trade.settles.day_number(), trade.change())
-    }
-
+  claim succeeds == (old self).accepts(trade)
   claim if fails { identical(self, old self) }
 
   // A purchase adds to the holding from its settlement day on, and a sale takes from it.

@@ -41,7 +41,12 @@ pub fn advance(edit book: Book, request: Request) -> Entry? {
     book.accrued_through == posted.date.day_number() and posted.lists_postings_of(book)
   }
 
-  claim if request is :accrue_through(_) { succeeds }
+  // It refuses just what the book refuses.
+  claim succeeds == match request {
+    :add_bond(name, terms) => ((old book).positions.get(name)?.terms else terms) == terms
+    :add_trade(trade) => (old book).accepts(trade)
+    :accrue_through(_) => true
+  }
 
   match request {
     :add_bond(name, terms) => if book.add_bond(name, terms) is :added { return :bond(name, terms) }
@@ -62,6 +67,15 @@ pub fn replay(edit book: Book, entry: Entry) -> Bool {
 
   // So is a day that has lost a posting, or gained one, or has one that differs.
   claim if entry is :day(posted) and result { posted.lists_postings_of(book) }
+
+  // And so is one with a day left out, or with a bond or a trade that's there twice or is refused.
+  claim if result {
+    match entry {
+      :bond(name, _) => not (old book).positions.has(name)
+      :trade(trade) => not (old book).trades.has(trade.reference) and (old book).accepts(trade)
+      :day(posted) => posted.date.day_number() == (old book).next_day()
+    }
+  }
 
   match entry {
     :bond(name, terms) => book.add_bond(name, terms) == :added

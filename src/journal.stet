@@ -87,6 +87,13 @@ pub fn carry_out<E>(folder: Path, request: Request, report: fn(Entry) fails E) -
   // It journals only what was asked for, so an accrual goes no further than its date.
   claim before save(entry) { request.calls_for(entry) }
 
+  // What's journaled is the change that was just made, and only once. Any other would stop replay.
+  claim before save(entry) {
+    last entries.advance returned some(made)
+      and made == entry
+      and after save returned _ { entries.advance called }
+  }
+
   // It goes on until the book has all that was asked for, and each change on the way is saved.
   claim if succeeds {
     last entries.advance(_, asked) returned none and asked == request
