@@ -7,6 +7,9 @@ SPEC.md is silent on these. Each says what the program does for now. Replay work
 - **When are coupons paid?** At regular steps back from maturity, with no move for weekends or holidays. A bond that matures on the last day of a month pays on the last day of each month, so one that matures on 28 February 2030 pays on 31 August.
 - **What about a trade that's reported late?** It's refused if its settlement day has been accrued, since a posting never changes. There are no correcting postings.
 - **What happens to the residue on a coupon date, or when a position is sold out?** It's kept, exactly, and goes into that bond's next posting.
+- **Should a bond have an issue date?** It has none, so its first period is a regular one, and a new book takes a purchase for any year before maturity. If 2025 is typed as 2015, the next accrual posts ten years of interest for good. The opposite trade prevents that, but accrual still begins on the mistyped day.
+- **Should starting a book be a command of its own?** Adding a bond starts one in any folder, even a mistyped one. The only sign is a line on standard error.
+- **Must every lost ending of the journal be noticed?** README.md gives the two cases that aren't. Noticing them would take a second record of the journal's length, synced with each entry.
 
 ## Rules that must always hold
 1. If I hold the same face amount for a whole coupon period, its daily postings add up to exactly the coupon on that amount.

@@ -30,7 +30,7 @@ Build it with `stet build -o tmp/accrual`, and put that program on your PATH.
 - **After a crash or a failure, run the same command again.** Nothing is done twice: `--ref` identifies a trade, and a day is only accrued once.
 - The exit code is 1 if the book refuses a request, 2 for a wrong command line, and 3 for any other failure, such as a full disk, a damaged journal or output that can't be written. A change may have been made even so. A report that's piped to `head` ends quietly, as other commands do.
 
-NOTES.md has the day count and the other conventions. The journal keeps everything: 500 positions over 30 years make 200 MB, and a command then takes about a second.
+NOTES.md has the day count and the other conventions. The journal keeps everything: 500 positions over 30 years make 200 MB, and a command then takes about a second. Leave room on the disk for twice that, since a change may begin by copying the journal, as it does after a crash.
 
 ## What's proved
 Of the book in memory, after any bonds, trades and days:
