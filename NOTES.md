@@ -9,7 +9,7 @@ SPEC.md is silent on these. Each says what the program does for now. Replay work
 - **What happens to the residue on a coupon date, or when a position is sold out?** It's kept, exactly, and goes into that bond's next posting.
 - **Should a bond have an issue date?** It has none, so its first period is a regular one, and a new book takes a purchase for any year before maturity. If 2025 is typed as 2015, the next accrual posts ten years of interest for good. The opposite trade prevents that, but accrual still begins on the mistyped day.
 - **Should starting a book be a command of its own?** Adding a bond starts one in any folder, even a mistyped one. The only sign is a line on standard error.
-- **Must every lost ending of the journal be noticed?** README.md gives the two cases that aren't. Noticing them would take a second record of the journal's length, synced with each entry.
+- **Must every lost ending of the journal be noticed?** README.md gives the cases that aren't. Noticing them would take a second record of the journal's length, synced with each entry.
 
 ## Rules that must always hold
 1. If I hold the same face amount for a whole coupon period, its daily postings add up to exactly the coupon on that amount.

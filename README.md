@@ -26,7 +26,7 @@ Build it with `stet build -o tmp/accrual`, and put that program on your PATH.
 - `accrue DATE` accrues every day that's still due, up to that date. Those days are then closed to new trades, so a date after today needs `--ahead`.
 - `postings` shows everything, a range of dates, or with `--period` the coupon period that includes a date.
 - The book is in the folder `book`, or the one that `--book` names. To back it up, copy the whole folder while no command is running, and check that the copy is complete.
-- A book that has lost journal.0 or journal.1, or whose entries are damaged or cut short, is refused. But only journal.end says how long the journal should be, and a command writes that as it ends. So a lost ending goes unnoticed if journal.end is lost too, or if those entries came from a run that crashed and no command has changed the book since.
+- A book that has lost journal.0 or journal.1, or whose entries are damaged or cut short, is refused. But only journal.end says how long the journal should be, and a command writes that as it ends. So a lost ending goes unnoticed if journal.end is lost too, or if those entries came from a run that crashed and no command has changed the book since. And if both files are cut to a few bytes, they look like a book that's just been started.
 - **After a crash or a failure, run the same command again.** Nothing is done twice: `--ref` identifies a trade, and a day is only accrued once.
 - The exit code is 1 if the book refuses a request, 2 for a wrong command line, and 3 for any other failure, such as a full disk, a damaged journal or output that can't be written. A change may have been made even so. A report that's piped to `head` ends quietly, as other commands do.
 
@@ -42,7 +42,7 @@ Of the book in memory, after any bonds, trades and days:
 - **Nothing else moves.** A trade or a new bond leaves the other positions alone, and a trade leaves its own position's postings and residue alone.
 
 Of the journal:
-- A request that succeeds has gone on until the book has all that it asked for, and has saved each change, once. It journals nothing else. So an accrual reaches its date, unless no trade settles by then, and goes no further. A request is refused just when the book refuses it.
+- A request that succeeds has gone on until the book has all that it asked for, and has saved each change, once. It journals nothing else. So an accrual reaches its date, unless no trade settles by then, and goes no further. Turning a request into entries refuses just what the book refuses.
 - An entry reads back as it was written, and replaying it on the book as it stood makes the very same change. Replay rejects a record that isn't an entry, an entry that's there twice, a trade that the book would refuse, a day that isn't the next one, and a day whose postings aren't the ones that it works out.
 - No bond, trade or day is announced as added until the journal has confirmed that it's on disk. Nor is a request checked against the book until the journal has confirmed what it already holds.
 
@@ -53,7 +53,7 @@ Replay works out every posting again, and the command stops if one differs from 
 
 ## What's only tested
 - That the command line becomes the right request, that a refusal gives the right reason, and that a date after today needs `--ahead`.
-- That a command works on the book that replay made, and stops if replay rejects a record.
+- That a fair command succeeds, that it works on the book that replay made, and that it stops if replay rejects a record.
 - That a report has the right rows and total, for a range or a period. The book and its reports are compared with a plain model, which has each frequency, a leap day and the largest position, and the built program's reports with exact fractions.
 - That the files survive a kill, a power loss and a failing disk, that damage and bad copies are noticed as described above, and that commands which run at once take turns. These run on a simulated machine, and test/crash.py also kills the real program.
 - That a command fails if its output is lost (test/lost_output.py).
