@@ -1,35 +1,55 @@
 # Notes
 
 ## Open questions
-SPEC.md is silent on these. Each says what the program does for now. Replay works every posting out again, so another answer on the day count, the rounding, the coupon dates or the residue could only apply to new bonds, or existing books would no longer open.
-- **Which day count?** Actual/Actual (ICMA) for every bond: a coupon is spread evenly over the calendar days of its period. 30/360 would give the same coupons, but other daily amounts.
-- **How does the issuer round a coupon?** Face × yearly rate ÷ coupons a year, to the nearest cent, with half a cent going up. It's rounded once, on the whole position.
-- **When are coupons paid?** At regular steps back from maturity, with no move for weekends or holidays. A bond that matures on the last day of a month pays on the last day of each month, so one that matures on 28 February 2030 pays on 31 August.
-- **What about a trade that's reported late?** It's refused if its settlement day has been accrued, since a posting never changes. There are no correcting postings.
-- **What happens to the residue on a coupon date, or when a position is sold out?** It's kept, exactly, and goes into that bond's next posting.
-- **Should a bond have an issue date?** It has none, so its first period is a regular one, and a new book takes a purchase for any year before maturity. If 2025 is typed as 2015, the next accrual posts ten years of interest for good. The opposite trade prevents that, but accrual still begins on the mistyped day.
-- **Should starting a book be a command of its own?** Adding a bond starts one in any folder, even a mistyped one. The only sign is a line on standard error.
-- **Must every lost ending of the journal be noticed?** README.md gives the cases that aren't. Noticing them would take a second record of the journal's length, synced with each entry.
+- **Should a repeat print its corrections again?** If a late trade or a cancellation is saved but its output is lost, running it again only says that it's already done. `postings` shows the corrections.
+- **How is a correction dated once 9999-12-31, the calendar's last day, has been accrued?** As 10000-01-01, which no option can name.
 
 ## Rules that must always hold
-1. If I hold the same face amount for a whole coupon period, its daily postings add up to exactly the coupon on that amount.
+1. If I hold the same face amount for a whole coupon period, its daily postings and its corrections add up to exactly the coupon on that amount.
 2. The residue that's carried is never negative and is always below one cent, and none of it is lost.
-3. No position is accrued twice for the same day, and no day is skipped, even if I repeat the run after a crash.
-4. Replaying the journal gives back every posting to the cent, even if an earlier version wrote it.
-5. What the command told me it had booked or posted is still there after a crash.
-6. A trade that I send again isn't booked twice.
-7. I can't sell more than I hold.
+3. No position is accrued twice for the same day, and no day is skipped, even if I repeat the run after a crash. A day that has been accrued never reopens.
+4. Replaying the journal gives back every posting and correction to the cent, even if an earlier version wrote it.
+5. What the command told me it had booked, cancelled or posted is still there after a crash.
+6. A trade that I send again isn't booked twice, even if it has been cancelled since.
+7. I can't sell more than I hold, or cancel a purchase that a sale needs.
+8. After any late trades and cancellations, each period's postings and corrections together, and the carried residue, are exactly what booking the standing trades on time would have given.
+9. No posting or correction ever changes, nor does the total for a range of accrued dates.
+10. No correction is lost or made twice. A crash leaves a late trade or a cancellation with all its corrections, or neither.
 
 ## Other rules
-- There's one position for each bond, and one currency.
+Replay works every posting out again. So a change to the day count, the rounding, the coupon dates or the residue could only apply to new bonds, or existing books would no longer open.
+
+### Interest
+- The day count is Actual/Actual (ICMA) for every bond: a coupon is spread evenly over the calendar days of its period.
+- A coupon is face × yearly rate ÷ coupons a year, to the nearest cent, with half a cent going up. It's rounded once, on the whole position.
+- Coupons are paid at regular steps back from maturity, with no move for weekends or holidays. A bond that matures on the last day of a month pays on the last day of each month, so one that matures on 28 February 2030 pays on 31 August.
+- On a coupon date, or when a position is sold out, the residue is kept, exactly, and goes into that bond's next posting.
 - A buyer earns interest for the settlement day, and a seller doesn't. Nothing is earned or traded from the maturity date on.
 - The book accrues interest only. It has no prices, no interest paid to a seller, and no record of cash received.
-- A trade may settle on any day that's still open, and trades may be booked in any order. A sale is refused if it would leave too little for a later sale that's already booked.
-- A trade can't be removed. To undo one before its day is accrued, book the opposite trade for the same day.
+- Accrual begins on the earliest settlement day of the trades that still stand, and includes weekends. A day on which nothing is held is closed with no postings.
+
+### Bonds and trades
+- There's one position for each bond, and one currency.
+- A bond has no issue date, so its first period is a regular one, and a purchase may settle in any year before maturity.
 - A bond's terms can't be changed. If they were wrong, add the bond again under another name.
+- Trades may be booked in any order. A sale is refused if it would leave too little for a later sale that's already booked.
+- A trade is late if it settles on or before the last accrued day, even before accrual began. Booking or cancelling it then needs `--late`, and every other check still applies. On an open day the option makes no difference, and no repeat needs it.
+- Cancelling takes a trade out of the holdings, as if it had never been booked. It's refused if it would leave any day's holding below zero or above one trillion.
+- A cancelled reference stays taken. Cancelling it again, or sending the same trade again, says that it's already cancelled and changes nothing.
 - A reference that's sent again with other details is refused.
-- Accrual begins on the earliest settlement day, and includes weekends. A day on which nothing is held is closed with no postings.
-- "Today" is the date in the machine's time zone.
 - Names and references are ASCII with no spaces, and capitals matter.
 - A position is at most one trillion, and a rate is from 0 to 100% with up to six decimal places, so that totals fit in 64 bits.
-- A report shows the residue in cents, rounded down to four places.
+
+### Corrections
+- A late trade or cancellation posts one correction for each of that bond's periods whose total is now wrong, oldest first. It's what the period's daily postings would total through the last accrued day, had just the standing trades been booked on time, less what the period has so far. A correction of zero isn't posted.
+- The residue becomes what it would have been too, so a later period may need a cent.
+- A correction is dated the day after the last accrued day, even if the bond has matured. `accrue` prints only daily postings.
+- Thousands of late trades mustn't make a book slow to open.
+
+### Reports and files
+- A report shows the residue in cents, rounded down to four places. A row keeps the face amount and the residue that it was posted with.
+- `postings` shows corrections after its table, in the order they were made, and then the total with them. With none to show it adds nothing. `--from` and `--to` choose them by their date, and `--period` by the period that they correct.
+- `trades` lists a bond's trades, cancelled ones too, by settlement day and then in ASCII order of reference.
+- "Today" is the date in the machine's time zone.
+- Adding a bond starts a book in any folder, even a mistyped one. The only sign is a line on standard error.
+- Not every lost ending of the journal is noticed. README.md gives the cases that aren't.
