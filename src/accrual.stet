@@ -1,6 +1,5 @@
 // Turns a period's coupon into daily postings of whole cents, and carries the fractions forward.
-import maps
-import ./bonds { Day, Period, PeriodDays, Terms }
+import ./bonds { PeriodDays }
 import ./money { Amount, Money }
 
 // Fractions of a cent are counted in parts. This is the least number that every PeriodDays divides,
@@ -22,60 +21,13 @@ pub spec fn daily_parts(coupon: Amount, days: PeriodDays) -> Int {
 }
 
 // Adds a day's share of the coupon to the residue, and takes out the whole cents.
-fn split_day(coupon: Amount, days: PeriodDays, carried: Residue) -> (Amount, Residue) {
+pub fn split_day(coupon: Amount, days: PeriodDays, carried: Residue) -> (Amount, Residue) {
   claim result.0.units * parts_per_cent + result.1 == carried + daily_parts(coupon, days)
 
   parts = i128(coupon.units) * (parts_per_cent / days) + carried
   (Money.units(Int(parts / parts_per_cent)), Int(parts % parts_per_cent))
 }
 
-// A position's postings in one coupon period.
-pub type Accrual {
-  pub readonly terms: Terms,
-  pub readonly period: Period,
-  pub readonly brought_forward: Residue,
-  pub readonly residue: Residue,
-  pub readonly postings: Map<Day, Posting>,
-}
-  claim every day, _ in @postings { @period.has(day) }
-
-  // The rule that the book exists for.
-  claim every face: Amount {
-    if @postings.size == @period.days and @is_unchanged_at(face) {
-      @posted_cents() == @terms.coupon(face).units
-    }
-  }
-
-  // Partway through the period, what's posted and carried is exactly what's been earned.
-  claim every face: Amount {
-    if @is_unchanged_at(face) {
-      @posted_cents() * parts_per_cent + @residue
-        == @brought_forward + @postings.size * daily_parts(@terms.coupon(face), @period.days)
-    }
-  }
-
-spec fn Accrual.is_unchanged_at(self, face: Amount) -> Bool {
-  every _, posting in @postings { posting.face == face }
-}
-
-pub fn Accrual.posted_cents(self) -> i128 { maps.sum(@postings, posting => posting.amount.units) }
-
-pub fn Accrual.new(terms: Terms, period: Period, brought_forward: Residue) -> Accrual {
-  Accrual { terms, period, brought_forward, residue: brought_forward, postings: Map() }
-}
-
-pub fn Accrual.post(edit self, day: Day, face: Amount) -> Posting {
-  require @period.has(day)
-  proved require not @postings.has(day)
-
-  // No fraction is lost or made up.
-  claim result.amount.units * parts_per_cent + result.residue
-    == old @residue + daily_parts(@terms.coupon(face), @period.days)
-  claim result.face == face and result.residue == @residue and @postings.get(day) == result
-
-  (amount, residue) = split_day(@terms.coupon(face), @period.days, @residue)
-  posting = Posting { face, amount, residue }
-  @postings[day] = posting
-  @residue = residue
-  posting
-}
+// A position's interest in one coupon period: the residue that it began with, and all that has been
+// posted for it.
+pub data Accrual { brought_forward: Residue, total: Money }

@@ -116,7 +116,7 @@ pub fn Book.add_bond(edit self, name: Name, terms: Terms) -> Outcome {
   claim if not (old self).positions.has(name) {
     @positions.get(name) is some(position)
       and position.terms == terms
-      and position.residue() == 0
+      and position.residue == 0
       and every day: Day { position.holdings.face_on(day) == 0 }
   }
 
@@ -171,9 +171,10 @@ pub fn Book.add_trade(edit self, trade: Trade) -> Outcome {
   claim if (old self).positions.get(trade.bond) is some(before) {
     @positions.get(trade.bond) is some(after)
       and after.terms == before.terms
-      and identical(after.latest, before.latest)
+      and identical(after.accruals, before.accruals)
+      and after.latest == before.latest
       and after.last_posted == before.last_posted
-      and after.residue() == before.residue()
+      and after.residue == before.residue
   }
 
   claim @has_same_positions(old self, apart_from: trade.bond)
@@ -288,34 +289,18 @@ pub fn Book.accrue_next_day(edit self) -> DayPostings {
 }
 
 // The rule that the book exists for, whatever bonds, trades and days came before: once the last day
-// of a coupon period is accrued, a position that was the same on each day of it has a posting for
-// each, and they add up to the coupon.
+// of a coupon period is accrued, the total of a position that was the same on each day of it is
+// the coupon.
 pub proof fn a_period_adds_up_to_its_coupon(book: Book, name: Name, period: Period, face: Amount) {
-  require book.positions.has(name), face > 0
+  require book.positions.has(name)
 
   spec position = book.positions[name]
 
   require position.terms.has_period(period)
-  require book.accrued_through == period.start + period.days - 1
+  require book.accrued_through is some(last) and last >= period.start + period.days - 1
   require every day: Day {
     if period.has(day) { position.face_on(day) == face }
   }
 
-  claim position.latest is some(current)
-    and current.period == period
-    and current.postings.size == period.days
-    and current.posted_cents() == position.terms.coupon(face).units
-
-  if position.latest is some(current) and book.accrued_through is some(last) {
-    prove position.last_posted == last
-    bonds.periods_never_overlap(position.terms, current.period, period, last)
-
-    // Every day of the period has a posting, and no other day has, so there are as many of each.
-    spec days = range_list(period.start, period.start + period.days)
-    prove every day in days { current.postings.has(day) }
-    pigeonhole_in_range(current.postings.keys(), day => day, period.start, last + 1)
-    pigeonhole(days, day => day, current.postings.keys())
-    prove current.postings.size == period.days
-    prove every _, posting in current.postings { posting.face == face }
-  }
+  claim position.total(period) == position.terms.coupon(face)
 }

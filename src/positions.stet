@@ -1,40 +1,26 @@
 // A position in one bond: what's held, and the interest that it has accrued.
 import time { Date }
-import ./accrual { Accrual, Posting, Residue, daily_parts, parts_per_cent }
-import ./bonds { Day, Terms }
+import ./accrual { Accrual, Posting, Residue, daily_parts, parts_per_cent, split_day }
+import ./bonds { Day, Period, Terms }
 import ./holdings { Change, Holdings }
-import ./money { Amount }
+import ./interest { earned_before, first_day, is_accrued }
+import ./money { Amount, Money }
+
+pub data LatestPosting { day: Day, period: Period, posting: Posting }
 
 pub type Position {
   pub readonly terms: Terms,
   pub readonly holdings: Holdings,
-  // The period of the latest posting. Earlier periods are only in the journal.
-  pub readonly latest: Accrual?,
+  pub readonly accruals: Map<Period, Accrual>,
+  pub readonly residue: Residue,
+  // Earlier postings are only in the journal.
+  pub readonly latest: LatestPosting?,
   pub readonly last_posted: Day?,
 }
-  claim if @latest is some(current) {
-    current.terms == @terms
-      and every day, _ in current.postings { @last_posted is some(last) and day <= last }
-  }
+  claim @is_accrued_before(@first_unposted())
 
-  // The coupon is spread over one of the bond's own periods, the one with the latest posting.
-  claim if @last_posted is some(last) {
-    @latest is some(current) and @terms.has_period(current.period) and current.period.has(last)
-  } else {
-    @latest is none
-  }
-
-  // So far in that period, each day on which something was held has a posting on just that amount.
-  claim if @latest is some(current) {
-    every day: Day {
-      if current.period.has(day) and not @is_unposted_from(day) {
-        if current.postings.get(day) is some(posting) {
-          posting.face == @face_on(day)
-        } else {
-          @face_on(day) == 0
-        }
-      }
-    }
+  claim if @latest is some(latest) {
+    @terms.has_period(latest.period) and not @is_unposted_from(latest.day)
   }
 
   // Nothing is held before the bond's first period, so each day that earns interest has one.
@@ -45,10 +31,31 @@ pub type Position {
 pub type OutsideTerm {}
 
 pub fn Position.new(terms: Terms) -> Position {
-  Position { terms, holdings: Holdings.new(), latest: none, last_posted: none }
+  Position {
+    terms,
+    holdings: Holdings.new(),
+    accruals: Map(),
+    residue: 0,
+    latest: none,
+    last_posted: none,
+  }
 }
 
-pub fn Position.residue(self) -> Residue { @latest?.residue else 0 }
+// All that has been posted for a period.
+pub spec fn Position.total(self, period: Period) -> Money { @accruals.get(period)?.total else 0 }
+
+// Each period's total, and the residue, are just what the holdings have earned before this day.
+pub spec fn Position.is_accrued_before(self, open: Int) -> Bool {
+  @residue == earned_before(@terms, @holdings, open) % parts_per_cent and every period: Period {
+    if @terms.has_period(period) {
+      is_accrued(@accruals.get(period), @terms, @holdings, period, open)
+    }
+  }
+}
+
+spec fn Position.first_unposted(self) -> Int {
+  if @last_posted is some(last) { last + 1 } else { first_day }
+}
 
 // The bond is redeemed at maturity, so nothing is held from then on.
 pub fn Position.face_on(self, day: Day) -> Amount {
@@ -85,39 +92,37 @@ pub spec fn Position.is_posted_before(self, day: Int) -> Bool {
 }
 
 pub spec fn Position.posting_on(self, day: Day) -> Posting? {
-  if @latest is some(current) { current.postings.get(day) } else { none }
+  if @latest is some(latest) and latest.day == day { latest.posting } else { none }
 }
 
 // All that accruing a day does to a position.
 pub spec fn Position.is_one_day_on(self, before: Position, day: Day) -> Bool {
   if before.face_on(day) == 0 { return identical(self, before) }
-  current = @latest else return false
-  posting = current.postings.get(day) else return false
+  LatestPosting { day: posted, period, posting } = @latest else return false
 
   // The posting is on what's held that day, in the bond's own period.
-  is_for_the_day = @last_posted == day
+  is_for_the_day = posted == day
+    and @last_posted == day
     and posting.face == before.face_on(day)
-    and @terms.has_period(current.period)
-    and current.period.has(day)
+    and @terms.has_period(period)
+    and period.has(day)
 
   // No fraction is lost or made up, even where a new period begins.
-  is_exact = posting.residue == @residue()
-    and posting.amount.units * parts_per_cent + @residue()
-      == before.residue() + daily_parts(@terms.coupon(posting.face), current.period.days)
+  is_exact = posting.residue == @residue
+    and posting.amount.units * parts_per_cent + @residue
+      == before.residue + daily_parts(@terms.coupon(posting.face), period.days)
 
-  // A period's postings stay together, so the rule on their sum covers the whole period.
-  keeps_the_period = if before.latest is some(earlier) and earlier.period.has(day) {
-    current.period == earlier.period
-      and every other, kept in earlier.postings { current.postings.get(other) == kept }
-  } else {
-    true
+  // It's added to that period's total, and to no other.
+  is_counted_once = every other: Period {
+    @total(other).units
+      == before.total(other).units + if other == period { posting.amount.units } else { 0 }
   }
 
   @terms == before.terms
     and identical(@holdings, before.holdings)
     and is_for_the_day
     and is_exact
-    and keeps_the_period
+    and is_counted_once
 }
 
 // Posts one day's interest, if anything is held that day.
@@ -138,18 +143,19 @@ pub fn Position.accrue(edit self, day: Day) -> Posting? {
   face = @face_on(day)
   if face == 0 { return none }
 
-  if not (@latest is some(current) and current.period.has(day)) {
-    period = @terms.period_on(Date.from_day_number(day))
+  period = if @latest is some(latest) and latest.period.has(day) {
+    latest.period
+  } else {
+    @terms.period_on(Date.from_day_number(day))
       else panic("every day from a trade to maturity is in a period")
-    proof if @latest is some(earlier) and @last_posted is some(last) and period.has(last) {
-      bonds.periods_never_overlap(@terms, earlier.period, period, last)
-    }
-
-    @latest = Accrual.new(@terms, period, @residue())
   }
 
-  edit accrual = @latest else panic("the period has begun")
-  posting = accrual.post(day, face)
+  (amount, residue) = split_day(@terms.coupon(face), period.days, @residue)
+  posting = Posting { face, amount, residue }
+  edit accrual = @accruals.get_or_insert(period, Accrual { brought_forward: @residue, total: 0 })
+  accrual.total += amount
+  @residue = residue
+  @latest = LatestPosting { day, period, posting }
   @last_posted = day
   posting
 }

@@ -22,7 +22,8 @@ test "a residue from a broken period is carried through the whole ones" {
   expect position.accrued_cents("2026-02-01", "2026-02-14") == 32
   expect position.accrued_cents("2026-02-15", "2026-03-14") == 1000
   expect position.accrued_cents("2026-03-15", "2026-04-14") == 1000
-  expect position.residue() == parts_per_cent / 31 * 8
+  expect position.residue == parts_per_cent / 31 * 8
+  expect position.accruals.values().map(accrual => accrual.total.units) == [32, 1000, 1000]
 }
 
 test "the buyer earns the settlement day, and the seller doesn't" {

@@ -1,0 +1,45 @@
+// The exact interest that a holding earns. It depends only on what's held on each day, and not on
+// when the trades were booked.
+import time { Date }
+import ./accrual { Accrual, daily_parts, parts_per_cent }
+import ./bonds { Day, Period, Terms }
+import ./holdings { Holdings }
+
+// The first day of the calendar.
+pub const first_day = -719_528
+
+// One day's interest, in parts.
+spec fn earned_on(terms: Terms, held: Holdings, day: Int) -> Int {
+  claim result >= 0
+
+  number = Day.of(day) else return 0
+  period = terms.period_on(Date.from_day_number(number)) else return 0
+  daily_parts(terms.coupon(held.face_on(number)), period.days)
+}
+
+// The interest for all the days before this one, in parts.
+pub spec fn earned_before(terms: Terms, held: Holdings, day: Int) -> Int {
+  claim result >= 0
+
+  if day <= first_day { return 0 }
+  earned_before(terms, held, day - 1) + earned_on(terms, held, day - 1)
+}
+
+// A period's accrual is what the days before `open` have earned. Its total is the growth in the
+// whole cents of all the interest so far, and it may be missing only if the period has earned
+// nothing.
+pub spec fn is_accrued(
+  accrual: Accrual?,
+  terms: Terms,
+  held: Holdings,
+  period: Period,
+  open: Int,
+) -> Bool {
+  at_start = earned_before(terms, held, min(period.start, open))
+  at_end = earned_before(terms, held, min(period.start + period.days, open))
+  found = accrual else return at_start == at_end
+
+  period.start < open
+    and found.brought_forward == at_start % parts_per_cent
+    and found.total.units == at_end / parts_per_cent - at_start / parts_per_cent
+}
