@@ -28,6 +28,6 @@ pub fn split_day(coupon: Amount, days: PeriodDays, carried: Residue) -> (Amount,
   (Money.units(Int(parts / parts_per_cent)), Int(parts % parts_per_cent))
 }
 
-// A position's interest in one coupon period: the residue that it began with, and all that has been
-// posted for it.
+// A position's interest in one coupon period: the residue that it began with, and its postings and
+// corrections together.
 pub data Accrual { brought_forward: Residue, total: Money }

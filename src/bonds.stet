@@ -42,6 +42,9 @@ pub data Period { start: Day, days: PeriodDays }
 
 pub fn Period.has(self, day: Day) -> Bool { @start <= day < @start + @days }
 
+// The day after its last.
+pub fn Period.end(self) -> Int { @start + @days }
+
 spec fn months_apart(earlier: Date, later: Date) -> Int {
   (later.year - earlier.year) * 12 + later.month - earlier.month
 }
@@ -133,4 +136,18 @@ pub fn Terms.period_on(self, date: Date) -> Period? {
   proof time.epoch_day_is_monotonic(date, start)
   proof time.epoch_day_is_monotonic(date, end)
   Period { start: start.day_number(), days: time.days_between(start, end) }
+}
+
+// The period that follows one of this bond's, if it begins by the `last` day and before maturity.
+pub fn Terms.period_after(self, period: Period, last: Day) -> Period? {
+  proved require @has_period(period)
+
+  claim if result is some(next) {
+    @has_period(next) and next.start == period.end() and next.start <= last
+  } else {
+    period.end() > last or period.end() >= @matures.day_number()
+  }
+
+  if period.end() > last { return none }
+  @period_on(Date.from_day_number(period.end()))
 }

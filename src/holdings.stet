@@ -22,6 +22,21 @@ pub fn Holdings.face_on(self, day: Day) -> Amount {
   if begun == 0 { 0 } else { @steps[begun - 1].face }
 }
 
+// The face amount on this day, and the day on which it may next change, or `until` if that's
+// sooner.
+pub fn Holdings.run_from(self, day: Day, until: Int) -> (Amount, Int) {
+  proved require day < until
+
+  claim day < result.1 <= until
+  claim every other: Day {
+    if day <= other < result.1 { @face_on(other) == result.0 }
+  }
+
+  begun = @steps.partition_point(step => step.from <= day)
+  face: Amount = if begun == 0 { 0 } else { @steps[begun - 1].face }
+  (face, min(@steps.get(begun)?.from else until, until))
+}
+
 // After this change, from nothing to one trillion would be held on this day and every later one.
 pub spec fn Holdings.has_room_for(self, day: Day, change: Change) -> Bool {
   every other: Day {

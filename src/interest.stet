@@ -1,9 +1,10 @@
 // The exact interest that a holding earns. It depends only on what's held on each day, and not on
 // when the trades were booked.
 import time { Date }
-import ./accrual { Accrual, daily_parts, parts_per_cent }
+import ./accrual { Accrual, Residue, daily_parts, parts_per_cent }
 import ./bonds { Day, Period, Terms }
 import ./holdings { Holdings }
+import ./money { Money }
 
 // The first day of the calendar.
 pub const first_day = -719_528
@@ -36,10 +37,37 @@ pub spec fn is_accrued(
   open: Int,
 ) -> Bool {
   at_start = earned_before(terms, held, min(period.start, open))
-  at_end = earned_before(terms, held, min(period.start + period.days, open))
+  at_end = earned_before(terms, held, min(period.end(), open))
   found = accrual else return at_start == at_end
 
   period.start < open
     and found.brought_forward == at_start % parts_per_cent
     and found.total.units == at_end / parts_per_cent - at_start / parts_per_cent
+}
+
+// What a period's daily postings come to by the `last` day, and the residue that they leave. Every
+// command replays every late trade, so this takes all the days between two trades at once.
+pub fn accrue_period(
+  terms: Terms,
+  held: Holdings,
+  period: Period,
+  last: Day,
+  brought_forward: Residue,
+) -> (Money, Residue) {
+  proved require terms.has_period(period) and period.start <= last
+
+  spec earned = earned_before(terms, held, min(period.end(), last + 1))
+    - earned_before(terms, held, period.start)
+  claim result.0.units * parts_per_cent + result.1 == brought_forward + earned
+
+  until = min(period.end(), last + 1)
+  var day: Int = period.start, coupon_days = 0
+  while day < until {
+    (face, next) = held.run_from(day, until)
+    coupon_days += terms.coupon(face).units * (next - day)
+    day = next
+  }
+
+  parts = i128(coupon_days) * (parts_per_cent / period.days) + brought_forward
+  (Money.units(Int(parts / parts_per_cent)), Int(parts % parts_per_cent))
 }

@@ -3,8 +3,12 @@ import time { Date }
 import ./accrual { Accrual, Posting, Residue, daily_parts, parts_per_cent, split_day }
 import ./bonds { Day, Period, Terms }
 import ./holdings { Change, Holdings }
-import ./interest { earned_before, first_day, is_accrued }
+import ./interest { accrue_period, earned_before, first_day, is_accrued }
 import ./money { Amount, Money }
+
+// What's added to a period's total to put it right. It's made once the day `made_after` has been
+// accrued, and is dated the day after that.
+pub data Correction { made_after: Day, period: Period, amount: Money }
 
 pub data LatestPosting { day: Day, period: Period, posting: Posting }
 
@@ -15,6 +19,7 @@ pub type Position {
   pub readonly residue: Residue,
   // Earlier postings are only in the journal.
   pub readonly latest: LatestPosting?,
+  // The last day that a posting or a late trade has accounted for.
   pub readonly last_posted: Day?,
 }
   claim @is_accrued_before(@first_unposted())
@@ -41,7 +46,7 @@ pub fn Position.new(terms: Terms) -> Position {
   }
 }
 
-// All that has been posted for a period.
+// A period's postings and corrections together.
 pub spec fn Position.total(self, period: Period) -> Money { @accruals.get(period)?.total else 0 }
 
 // Each period's total, and the residue, are just what the holdings have earned before this day.
@@ -78,6 +83,83 @@ pub fn Position.trade(edit self, settles: Date, change: Change) {
 
   if @terms.period_on(settles) is none { fail OutsideTerm {} }
   @holdings.change_from(settles.day_number(), change)
+}
+
+// These are the corrections, and the only ones, that took the position on from `before`.
+pub spec fn Position.is_corrected_by(self, before: Position, corrections: [Correction]) -> Bool {
+  every period: Period {
+    @total(period).units
+      == before.total(period).units
+        + corrections.sum(made => if made.period == period { made.amount.units } else { 0 })
+  }
+}
+
+// They're dated the day after `last`, and none is zero. A period has one at most, oldest first.
+pub spec fn are_well_made(corrections: [Correction], terms: Terms, last: Day) -> Bool {
+  is_each_sound = every made in corrections {
+    made.made_after == last and made.amount != 0 and terms.has_period(made.period)
+  }
+
+  is_each_sound and every i in 1..corrections.size {
+    corrections[i - 1].period.end() <= corrections[i].period.start
+  }
+}
+
+// Makes a change that settles on or before the `last` accrued day, and corrects the periods from
+// that one on.
+pub fn Position.trade_late(
+  edit self,
+  settles: Date,
+  change: Change,
+  last: Day,
+) -> List<Correction> {
+  proved require settles.day_number() <= last
+  proved require @is_unposted_from(last + 1) and @is_posted_before(last + 1)
+
+  claim if fails { identical(self, old self) }
+  claim succeeds == (old self).can_trade(settles.day_number(), change)
+  claim @terms == old @terms and @latest == old @latest
+  claim if succeeds { @last_posted == last }
+  claim if succeeds {
+    @is_corrected_by(old self, result) and are_well_made(result, @terms, last)
+  }
+
+  first = @terms.period_on(settles) else fail OutsideTerm {}
+  var carried = @residue_before(first, last)
+  @holdings.change_from(settles.day_number(), change)
+
+  var corrections = List<Correction>(), next: Period? = first
+  while next is some(period) {
+    (total, residue) = accrue_period(@terms, @holdings, period, last, carried)
+    amount = total - (@accruals.get(period)?.total else 0)
+    if amount != 0 {
+      corrections.push(Correction { made_after: last, period, amount })
+    }
+
+    @accruals[period] = Accrual { brought_forward: carried, total }
+    carried = residue
+    next = @terms.period_after(period, last)
+  }
+
+  @residue = carried
+  @last_posted = last
+  corrections
+}
+
+// The residue as a period began. It passes unchanged through those that have no accrual.
+fn Position.residue_before(self, first: Period, last: Day) -> Residue {
+  proved require @terms.has_period(first) and first.start <= last
+  proved require @is_accrued_before(last + 1)
+
+  claim result == earned_before(@terms, @holdings, first.start) % parts_per_cent
+
+  var next: Period? = first
+  while next is some(period) {
+    if @accruals.get(period) is some(accrual) { return accrual.brought_forward }
+    next = @terms.period_after(period, last)
+  }
+
+  @residue
 }
 
 pub spec fn Position.is_unposted_from(self, day: Int) -> Bool {
