@@ -4,7 +4,7 @@ import ./accrual { Posting }
 import ./bonds { Day, Period, Terms }
 import ./holdings { Change, OutOfRange }
 import ./money { Amount }
-import ./positions { OutsideTerm, Position }
+import ./positions { Correction, OutsideTerm, Position, are_well_made }
 
 // A bond's name or a trade's reference.
 pub type Name = Text where is_name(it), "must be ASCII letters, digits or punctuation"
@@ -36,7 +36,7 @@ pub table Refusal | message: Str {
   other_terms     | "that bond is already in the book, with other terms"
   unknown_bond    | "that bond isn't in the book"
   reference_taken | "that reference belongs to another trade"
-  day_closed      | "that day has already been accrued"
+  day_closed      | "that day has already been accrued. To correct it, add --late"
   outside_term    | "that date isn't in any of the bond's coupon periods"
   oversold        | "that's more than is held, on that day or after a later sale"
   too_large       | "that would take the position over one trillion"
@@ -44,7 +44,7 @@ pub table Refusal | message: Str {
 }
 
 // Asking for the same change twice is harmless, so a command can be repeated after a crash.
-pub type Outcome = added | repeated
+pub type Outcome = added | added_late(List<Correction>) | repeated
 
 pub type Book {
   pub readonly positions: Map<Name, Position>,
@@ -133,14 +133,47 @@ pub fn Book.add_bond(edit self, name: Name, terms: Terms) -> Outcome {
   :added
 }
 
-pub spec fn Book.accepts(self, trade: Trade) -> Bool {
+pub spec fn Book.accepts(self, trade: Trade, may_be_late: Bool) -> Bool {
   if @trades.get(trade.reference) is some(booked) { return booked == trade }
-  not @is_closed(trade.settles.day_number())
+  (may_be_late or not @is_closed(trade.settles.day_number()))
     and @positions.get(trade.bond) is some(position)
     and position.can_trade(trade.settles.day_number(), trade.change())
 }
 
-pub fn Book.add_trade(edit self, trade: Trade) -> Outcome {
+// Since `before`, this bond's totals have moved by just these corrections, dated the first open
+// day.
+pub spec fn Book.has_corrected(self, before: Book, bond: Name, corrections: [Correction]) -> Bool {
+  earlier = before.positions.get(bond) else return false
+  position = @positions.get(bond) else return false
+  last = @accrued_through else return false
+  position.is_corrected_by(earlier, corrections)
+    and are_well_made(corrections, position.terms, last)
+}
+
+// Changes a holding from a day on. If that day has been accrued, it returns the corrections.
+fn change_holding(
+  edit position: Position,
+  settles: Date,
+  change: Change,
+  accrued_through: Day?,
+) -> List<Correction>? {
+  {
+    if accrued_through is some(last) and settles.day_number() <= last {
+      return position.trade_late(settles, change, last)
+    }
+
+    position.trade(settles, change)
+    none
+  } catch e {
+    fail match e {
+      OutsideTerm(_) => Refusal.outside_term
+      OutOfRange(:oversold) => Refusal.oversold
+      OutOfRange(:too_large) => Refusal.too_large
+    }
+  }
+}
+
+pub fn Book.add_trade(edit self, trade: Trade, may_be_late: Bool = false) -> Outcome {
   // A reference is booked only once.
   claim if (old self).trades.has(trade.reference) { identical(self, old self) }
   claim if succeeds { @trades.get(trade.reference) == trade }
@@ -149,11 +182,11 @@ pub fn Book.add_trade(edit self, trade: Trade) -> Outcome {
   }
 
   // A fair trade is accepted, and so is a repeat. Any other changes nothing.
-  claim succeeds == (old self).accepts(trade)
+  claim succeeds == (old self).accepts(trade, may_be_late)
   claim if fails { identical(self, old self) }
 
   // A purchase adds to the holding from its settlement day on, and a sale takes from it.
-  claim if succeeds and result is :added {
+  claim if succeeds and result is not :repeated {
     every day: Day {
       @positions[trade.bond].holdings.face_on(day)
         == (old self).positions[trade.bond].holdings.face_on(day)
@@ -167,16 +200,18 @@ pub fn Book.add_trade(edit self, trade: Trade) -> Outcome {
     }
   }
 
-  // Its position keeps its terms, its postings and its residue, and nothing else changes.
+  // Its position keeps its terms and its postings, and unless it's late, its totals and residue.
   claim if (old self).positions.get(trade.bond) is some(before) {
     @positions.get(trade.bond) is some(after)
-      and after.terms == before.terms
-      and identical(after.accruals, before.accruals)
-      and after.latest == before.latest
-      and after.last_posted == before.last_posted
-      and after.residue == before.residue
+      and after.has_postings_of(before, is_late: @is_closed(trade.settles.day_number()))
   }
 
+  claim if succeeds and result is :added { not @is_closed(trade.settles.day_number()) }
+  claim if succeeds and result is :added_late(corrections) {
+    @is_closed(trade.settles.day_number()) and @has_corrected(old self, trade.bond, corrections)
+  }
+
+  // Nothing else changes.
   claim @has_same_positions(old self, apart_from: trade.bond)
   claim every other: Name {
     other == trade.reference or @trades.get(other) == (old self).trades.get(other)
@@ -184,8 +219,8 @@ pub fn Book.add_trade(edit self, trade: Trade) -> Outcome {
 
   claim @accrued_through == old @accrued_through
 
-  // No trade changes what was held on a day that has been accrued.
-  claim if @is_closed(trade.settles.day_number()) { identical(self, old self) }
+  // What was held on a day that has been accrued changes only on request.
+  claim if @is_closed(trade.settles.day_number()) and not may_be_late { identical(self, old self) }
 
   if @trades.get(trade.reference) is some(booked) {
     if booked != trade { fail Refusal.reference_taken }
@@ -193,20 +228,13 @@ pub fn Book.add_trade(edit self, trade: Trade) -> Outcome {
   }
 
   day = trade.settles.day_number()
-  if @is_closed(day) { fail Refusal.day_closed }
+  if @is_closed(day) and not may_be_late { fail Refusal.day_closed }
 
   edit position = @positions.get(trade.bond) else fail Refusal.unknown_bond
-  position.trade(trade.settles, trade.change()) catch e {
-    fail match e {
-      OutsideTerm(_) => Refusal.outside_term
-      OutOfRange(:oversold) => Refusal.oversold
-      OutOfRange(:too_large) => Refusal.too_large
-    }
-  }
-
+  corrections = change_holding(edit position, trade.settles, trade.change(), @accrued_through)
   @trades[trade.reference] = trade
   @first_settlement = min(day, @first_settlement else day)
-  :added
+  if corrections is some(made) { :added_late(made) } else { :added }
 }
 
 // The first day that hasn't been accrued. There's none until a trade is booked.

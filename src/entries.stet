@@ -3,20 +3,29 @@ import bytes { Bytes }
 import time { Date }
 import ./bonds { Terms }
 import ./books { Book, DayPostings, Name, Trade }
+import ./positions { Correction }
 
-// A day's postings are all in one entry, so a crash leaves either the whole day or none of it.
-pub type Entry = bond(Name, Terms) | trade(Trade) | day(DayPostings)
+// A day's postings are all in one entry, so a crash leaves either the whole day or none of it. So
+// are a late trade and its corrections.
+pub type Entry =
+  | bond(Name, Terms)
+  | trade(Trade)
+  | day(DayPostings)
+  | late_trade(Trade, List<Correction>)
 
 pub Entry is Bytes { is_saved = true }
 
 claim every entry: Entry { bytes.try_decode<Entry>(bytes.encode(entry)) == entry }
 
-pub type Request = add_bond(Name, Terms) | add_trade(Trade) | accrue_through(Date)
+pub type Request =
+  | add_bond(Name, Terms)
+  | add_trade(Trade, may_be_late: Bool)
+  | accrue_through(Date)
 
 pub spec fn Request.is_done_in(self, book: Book) -> Bool {
   match self {
     :add_bond(name, terms) => book.positions.get(name)?.terms == terms
-    :add_trade(trade) => book.trades.get(trade.reference) == trade
+    :add_trade(trade, _) => book.trades.get(trade.reference) == trade
     :accrue_through(last) => book.has_reached(last)
   }
 }
@@ -24,7 +33,11 @@ pub spec fn Request.is_done_in(self, book: Book) -> Bool {
 pub spec fn Request.calls_for(self, entry: Entry) -> Bool {
   match self {
     :add_bond(name, terms) => entry is :bond(added, its) and added == name and its == terms
-    :add_trade(trade) => entry is :trade(booked) and booked == trade
+    :add_trade(trade, may_be_late) => match entry {
+      :trade(booked) => booked == trade
+      :late_trade(booked, _) => booked == trade and may_be_late
+      else => false
+    }
     :accrue_through(last) => entry is :day(posted) and posted.date.day_number() <= last.day_number()
   }
 }
@@ -41,24 +54,33 @@ pub fn advance(edit book: Book, request: Request) -> Entry? {
     book.accrued_through == posted.date.day_number() and posted.lists_postings_of(book)
   }
 
+  claim if succeeds and result is some(:late_trade(trade, corrections)) {
+    book.has_corrected(old book, trade.bond, corrections)
+  }
+
   // It refuses just what the book refuses.
   claim succeeds == match request {
     :add_bond(name, terms) => ((old book).positions.get(name)?.terms else terms) == terms
-    :add_trade(trade) => (old book).accepts(trade)
+    :add_trade(trade, may_be_late) => (old book).accepts(trade, may_be_late)
     :accrue_through(_) => true
   }
 
   match request {
     :add_bond(name, terms) => if book.add_bond(name, terms) is :added { return :bond(name, terms) }
-    :add_trade(trade) => if book.add_trade(trade) is :added { return :trade(trade) }
+    :add_trade(trade, may_be_late) => match book.add_trade(trade, may_be_late) {
+      :added => return :trade(trade)
+      :added_late(corrections) => return :late_trade(trade, corrections)
+      :repeated => {}
+    }
     :accrue_through(last) => if book.is_behind(last) { return :day(book.accrue_next_day()) }
   }
 
   none
 }
 
-// Makes the change that an entry records. A day is accrued afresh, and has to come out as it was
-// journaled. If this returns false, the journal contradicts itself, and the book can't be used.
+// Makes the change that an entry records. Postings and corrections are worked out afresh, and have
+// to come out as they were journaled. If this returns false, the journal contradicts itself, and
+// the book can't be used.
 pub fn replay(edit book: Book, entry: Entry) -> Bool {
   // A journal that has the same day twice is rejected.
   claim if entry is :day(posted) and result {
@@ -68,11 +90,19 @@ pub fn replay(edit book: Book, entry: Entry) -> Bool {
   // So is a day that has lost a posting, or gained one, or has one that differs.
   claim if entry is :day(posted) and result { posted.lists_postings_of(book) }
 
+  // So is a late trade whose corrections aren't the ones that put its bond right.
+  claim if entry is :late_trade(trade, corrections) and result {
+    book.has_corrected(old book, trade.bond, corrections)
+  }
+
   // And so is one with a day left out, or with a bond or a trade that's there twice or is refused.
   claim if result {
     match entry {
       :bond(name, _) => not (old book).positions.has(name)
-      :trade(trade) => not (old book).trades.has(trade.reference) and (old book).accepts(trade)
+      :trade(trade) =>
+        not (old book).trades.has(trade.reference) and (old book).accepts(trade, false)
+      :late_trade(trade, _) =>
+        not (old book).trades.has(trade.reference) and (old book).accepts(trade, true)
       :day(posted) => posted.date.day_number() == (old book).next_day()
     }
   }
@@ -80,6 +110,8 @@ pub fn replay(edit book: Book, entry: Entry) -> Bool {
   match entry {
     :bond(name, terms) => book.add_bond(name, terms) == :added
     :trade(trade) => book.add_trade(trade) == :added
+    :late_trade(trade, corrections) =>
+      book.add_trade(trade, may_be_late: true) is :added_late(made) and made == corrections
     :day(posted) => book.is_behind(posted.date) and book.accrue_next_day() == posted
   } catch _ {
     false

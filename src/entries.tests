@@ -9,7 +9,7 @@ fn history() -> (List<Entry>, Book) {
   trade = Trade { reference: "t1", bond: "A", side: :buy, face: 1000, settles: date("2026-04-15") }
   requests: List<Request> = [
     :add_bond("A", terms),
-    :add_trade(trade),
+    :add_trade(trade, false),
     :accrue_through(date("2026-04-17")),
   ]
   var book = Book.new(), entries = List<Entry>()

@@ -12,7 +12,8 @@ import ./books { Name, Refusal, Side, Trade, TradedFace }
 import ./entries { Entry, Request }
 import ./journal
 import ./money { Rate }
-import ./statements { History, Span }
+import ./positions { Correction }
+import ./statements { History, Span, correction_line, trade_line }
 
 // Accrues interest on bond positions daily, in whole cents. Dates are written as 2026-05-15.
 data Options {
@@ -36,6 +37,7 @@ data BondOptions {
 data TradeOptions {
   settles: Date,    // the first day that the buyer earns
   reference: Name,  // your id for the trade, which is only booked once
+  late: Bool,       // allow a day that has been accrued, and post corrections
 }
 
 data AccrueOptions {
@@ -72,14 +74,19 @@ claim before announce(entry) { journal.save(entry) returned _ }
 fn announce(entry: Entry) {
   print_line(match entry {
     :bond(name, _) => "added bond {name}"
-    :trade(Trade { reference, side, face, bond, settles }) => {
-      "booked {reference}: {side} {face} of {bond}, settling {settles}"
-    }
+    :trade(trade) => "booked {trade_line(trade)}"
+    :late_trade(trade, corrections) => with_corrections("booked", trade, corrections)
     :day(day) => {
       total = day.postings.sum(((_, posting)) => posting.amount)
       "accrued {day.date}: {total} on {day.postings.size.with_noun("position", "positions")}"
     }
   })
+}
+
+fn with_corrections(done: Str, trade: Trade, corrections: [Correction]) -> Text {
+  var lines = "{done} {trade_line(trade)}"
+  for made in corrections { lines.add("\n{correction_line(trade.reference, made)}") }
+  lines
 }
 
 fn print_line(line: Str) { io.write_stdout("{line}\n") }
@@ -90,7 +97,7 @@ fn change(folder: Path, request: Request, if_unchanged: Str) {
 
 fn book_trade(folder: Path, side: Side, bond: Name, face: TradedFace, options: TradeOptions) {
   trade = Trade { reference: options.reference, bond, side, face, settles: options.settles }
-  change(folder, :add_trade(trade), "{trade.reference} is already booked")
+  change(folder, :add_trade(trade, options.late), "{trade.reference} is already booked")
 }
 
 // A day that's been accrued is closed for good, so a mistyped year mustn't close the years to come.

@@ -9,6 +9,8 @@ import server/scenarios {
 const add_a = "bond A --rate 12 --pays monthly --matures 2030-05-15"
 const buy_a = "buy A 1000 --settles 2020-04-15 --ref t1"
 
+const needs_late = "that day has already been accrued. To correct it, add --late"
+
 fn with_tool(scene: fn()) { scenarios.run(main, autostart: false, scene) }
 
 // Runs a command that has to succeed, and returns what it printed.
@@ -67,8 +69,7 @@ test "accrue catches up on the days that are due, and closes them" with scenario
       == "accrued 2020-04-15: 0.33 on 1 position\naccrued 2020-04-16: 0.33 on 1 position\n"
     expect output("accrue 2020-04-16") == "nothing is left to accrue through 2020-04-16\n"
     expect output("accrue 2020-04-17") == "accrued 2020-04-17: 0.34 on 1 position\n"
-    expect run_command("sell A 1 --settles 2020-04-17 --ref t2")
-      == refused("that day has already been accrued")
+    expect run_command("sell A 1 --settles 2020-04-17 --ref t2") == refused(needs_late)
   })
 }
 
@@ -132,6 +133,74 @@ test "postings refuses what it can't show" with scenarios {
       == refused("that date isn't in any of the bond's coupon periods")
     expect run_command("postings A --from 2020-01-02 --to 2020-01-01").exit_code == 2
     expect run_command("postings A --period 2020-01-02 --to 2020-01-03").exit_code == 2
+  })
+}
+
+// A purchase, accrued across a coupon date.
+fn start_m() {
+  expect output("bond M --rate 6 --pays monthly --matures 2030-01-01") == "added bond M\n"
+  expect output("buy M 1000000 --settles 2025-01-30 --ref t1")
+    == "booked t1: buy 1000000.00 of M, settling 2025-01-30\n"
+  expect output("accrue 2025-02-02") == """
+    accrued 2025-01-30: 161.29 on 1 position
+    accrued 2025-01-31: 161.29 on 1 position
+    accrued 2025-02-01: 178.57 on 1 position
+    accrued 2025-02-02: 178.57 on 1 position
+
+    """
+}
+
+const buy_m = "buy M 500000 --settles 2025-01-01 --ref t2"
+
+test "a late trade needs --late, and prints its corrections once" with scenarios {
+  with_tool(() => {
+    start_m()
+    expect run_command(buy_m) == refused(needs_late)
+    expect output("{buy_m} --late") == """
+      booked t2: buy 500000.00 of M, settling 2025-01-01
+      correction 2025-02-03 for t2, period from 2025-01-01: 2500.00
+      correction 2025-02-03 for t2, period from 2025-02-01: 178.57
+
+      """
+
+    for again in [buy_m, "{buy_m} --late"] { expect output(again) == "t2 is already booked\n" }
+    expect output("accrue 2025-02-03") == "accrued 2025-02-03: 267.86 on 1 position\n"
+  })
+}
+
+test "--late lifts no other check, and makes no difference on an open day" with scenarios {
+  with_tool(() => {
+    start_m()
+    for (command, message) in [
+      (
+        "sell M 1 --settles 2025-01-29 --ref t2",
+        "that's more than is held, on that day or after a later sale",
+      ),
+      (
+        "buy M 1000000000000 --settles 2025-01-29 --ref t2",
+        "that would take the position over one trillion",
+      ),
+      ("buy N 1 --settles 2025-01-29 --ref t2", "that bond isn't in the book"),
+      ("buy M 1 --settles 2025-01-29 --ref t1", "that reference belongs to another trade"),
+    ] {
+      expect run_command("{command} --late") == refused(message)
+    }
+
+    expect output("sell M 1 --settles 2025-02-03 --ref t2 --late")
+      == "booked t2: sell 1.00 of M, settling 2025-02-03\n"
+  })
+}
+
+test "a correction is dated after the last accrued day, even past maturity" with scenarios {
+  (last, dated) = each(("9999-12-30", "9999-12-31"), ("9999-12-31", "10000-01-01"))
+  with_tool(() => {
+    _ = output("bond A --rate 12 --pays monthly --matures 9999-12-29")
+    _ = output("buy A 3000 --settles 9999-12-27 --ref t1")
+    _ = output("accrue {last} --ahead")
+    expect output("sell A 3000 --settles 9999-12-28 --ref t2 --late").lines()[1..]
+      == ["correction {dated} for t2, period from 9999-11-29: -1.00"]
+    expect run_command("buy A 1 --settles 9999-12-29 --ref t3 --late")
+      == refused("that date isn't in any of the bond's coupon periods")
   })
 }
 

@@ -111,13 +111,16 @@ fn Run.carry_out(edit self, request: Request, expected: Refusal? = none) {
 }
 
 fn ModelTrade.request(self, number: Int) -> Request {
-  :add_trade(Trade {
-    reference: "t{number}",
-    bond: @bond.name,
-    side: if @cents > 0 { :buy } else { :sell },
-    face: Money.units(@cents.abs()),
-    settles: model_date(@day),
-  })
+  :add_trade(
+    Trade {
+      reference: "t{number}",
+      bond: @bond.name,
+      side: if @cents > 0 { :buy } else { :sell },
+      face: Money.units(@cents.abs()),
+      settles: model_date(@day),
+    },
+    false,
+  )
 }
 
 fn Run.trade(edit self, wanted: ModelTrade) {

@@ -85,6 +85,16 @@ pub fn Position.trade(edit self, settles: Date, change: Change) {
   @holdings.change_from(settles.day_number(), change)
 }
 
+// All that a trade leaves alone. Only one that's late may move the totals or the residue.
+pub spec fn Position.has_postings_of(self, before: Position, is_late: Bool) -> Bool {
+  @terms == before.terms
+    and @latest == before.latest
+    and (is_late
+      or (identical(@accruals, before.accruals)
+        and @residue == before.residue
+        and @last_posted == before.last_posted))
+}
+
 // These are the corrections, and the only ones, that took the position on from `before`.
 pub spec fn Position.is_corrected_by(self, before: Position, corrections: [Correction]) -> Bool {
   every period: Period {

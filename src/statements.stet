@@ -2,9 +2,22 @@
 import time { Date }
 import unicode
 import ./accrual { Posting, Residue, parts_per_cent }
-import ./bonds { Terms }
-import ./books { Book, Name, Refusal }
+import ./bonds { Day, Terms }
+import ./books { Book, Name, Refusal, Trade }
 import ./entries { Entry }
+import ./positions { Correction }
+
+pub fn trade_line(trade: Trade) -> Text {
+  "{trade.reference}: {trade.side} {trade.face} of {trade.bond}, settling {trade.settles}"
+}
+
+pub fn correction_line(reference: Name, correction: Correction) -> Text {
+  // Even the calendar's last day can be accrued, and no Date comes after it.
+  date =
+    Day.of(correction.made_after + 1).map(day => "{Date.from_day_number(day)}") else "10000-01-01"
+  period = Date.from_day_number(correction.period.start)
+  "correction {date} for {reference}, period from {period}: {correction.amount}"
+}
 
 // The dates to show. Both ends are included, and one that's missing leaves that side open.
 pub type Span = between(from: Date?, to: Date?) | coupon_period(including: Date)
