@@ -26,7 +26,7 @@ type Command =
   | buy(bond: Name, face: TradedFace, TradeOptions)   // book a purchase
   | sell(bond: Name, face: TradedFace, TradeOptions)  // book a sale
   | accrue(through: Date, AccrueOptions)              // accrue each day that's due, up to this date
-  | postings(bond: Name, PostingsOptions)             // print a position's postings
+  | postings(bond: Name, PostingsOptions)             // print a position's postings and corrections
 
 data BondOptions {
   rate: Rate,       // the yearly rate, in percent

@@ -168,6 +168,39 @@ test "a late trade needs --late, and prints its corrections once" with scenarios
   })
 }
 
+test "a correction is shown with its period, and leaves a closed month's report as it was"
+    with scenarios {
+  with_tool(() => {
+    start_m()
+    _ = output("bond N --rate 6 --pays monthly --matures 2030-01-01")
+    reports = [
+      "postings M --to 2025-01-31",
+      "postings M --to 2025-02-02",
+      "postings M --from 2025-02-04",
+      "postings N",
+    ]
+    before = reports.map(report => output(report))
+    _ = output("{buy_m} --late")
+
+    expect reports.map(report => output(report)) == before
+    expect output("postings M --period 2025-01-31").lines()[4..] == [
+      "total                   322.58",
+      "correction 2025-02-03 for t2, period from 2025-01-01: 2500.00",
+      "total with corrections: 2822.58",
+    ]
+
+    expect output("postings M --from 2025-02-03 --to 2025-02-03") == """
+      M: 6% monthly, matures 2030-01-01, accrued through 2025-02-02
+      date   face  posted  cents carried
+      total          0.00
+      correction 2025-02-03 for t2, period from 2025-01-01: 2500.00
+      correction 2025-02-03 for t2, period from 2025-02-01: 178.57
+      total with corrections: 2678.57
+
+      """
+  })
+}
+
 test "--late lifts no other check, and makes no difference on an open day" with scenarios {
   with_tool(() => {
     start_m()

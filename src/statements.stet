@@ -5,6 +5,7 @@ import ./accrual { Posting, Residue, parts_per_cent }
 import ./bonds { Day, Terms }
 import ./books { Book, Name, Refusal, Trade }
 import ./entries { Entry }
+import ./money { Money }
 import ./positions { Correction }
 
 pub fn trade_line(trade: Trade) -> Text {
@@ -32,15 +33,47 @@ fn Span.ends(self, terms: Terms) -> (Date?, Date?) {
   }
 }
 
-// One bond's postings, gathered as the journal is replayed.
-pub type History { bond: Name, postings: List<(Date, Posting)> = [] }
+// A range chooses corrections by their date, and a period those that are for it.
+fn Span.shows(self, correction: Correction) -> Bool {
+  dated = correction.made_after + 1
+  match self {
+    :between(from, to) => (from?.day_number() else dated) <= dated <= (to?.day_number() else dated)
+    :coupon_period(date) => correction.period.has(date.day_number())
+  }
+}
+
+// One bond's postings, and its corrections with their trades' references, gathered as the journal
+// is replayed.
+pub type History {
+  bond: Name,
+  postings: List<(Date, Posting)> = [],
+  corrections: List<(Name, Correction)> = [],
+}
 
 pub fn History.new(bond: Name) -> History { History { bond } }
 
 pub fn History.gather(edit self, entry: Entry) {
-  if entry is :day(day) and day.postings.first_where(((name, _)) => name == @bond) is some(found) {
-    @postings.push((day.date, found.1))
+  match entry {
+    :bond(_, _) | :trade(_) => {}
+    :day(day) => if day.postings.first_where(((name, _)) => name == @bond) is some(found) {
+      @postings.push((day.date, found.1))
+    }
+    :late_trade(trade, corrections) => if trade.bond == @bond {
+      for made in corrections { @corrections.push((trade.reference, made)) }
+    }
   }
+}
+
+// What follows a table with this total. It's nothing if there's no correction to show.
+fn History.correction_lines(self, span: Span, posted: Money) -> Text {
+  var lines = "", total = posted
+  for (reference, correction) in @corrections {
+    if not span.shows(correction) { continue }
+    lines.add("{correction_line(reference, correction)}\n")
+    total += correction.amount
+  }
+
+  if lines.is_empty() { "" } else { "{lines}total with corrections: {total}\n" }
 }
 
 // Rounds down to four places, so a residue never looks like a whole cent.
@@ -58,7 +91,8 @@ pub fn History.statement(self, book: Book, span: Span) -> Text {
     rows.push(["{date}", "{posting.face}", "{posting.amount}", in_cents(posting.residue)])
   }
 
-  rows.push(["total", "", "{shown.sum(((_, posting)) => posting.amount)}"])
+  total = shown.sum(((_, posting)) => posting.amount)
+  rows.push(["total", "", "{total}"])
 
   rate = terms.rate.text().without_trailing_zeros()
   progress = if book.accrued_through is some(day) {
@@ -69,4 +103,5 @@ pub fn History.statement(self, book: Book, span: Span) -> Text {
 
   "{@bond}: {rate}% {terms.frequency.name}, matures {terms.matures}, {progress}\n"
     + unicode.format_table(rows, [:left, :right, :right, :right])
+    + @correction_lines(span, total)
 }
