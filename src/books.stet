@@ -32,15 +32,17 @@ spec fn Trade.cents_settled(self, bond: Name, day: Day) -> Int {
 // What one day's accrual posted. A bond that wasn't held that day has no posting.
 pub data DayPostings { date: Date, postings: List<(Name, Posting)> }
 
-pub table Refusal | message: Str {
-  other_terms     | "that bond is already in the book, with other terms"
-  unknown_bond    | "that bond isn't in the book"
-  reference_taken | "that reference belongs to another trade"
-  day_closed      | "that day has already been accrued. To correct it, add --late"
-  outside_term    | "that date isn't in any of the bond's coupon periods"
-  oversold        | "that's more than is held, on that day or after a later sale"
-  too_large       | "that would take the position over one trillion"
-  after_today     | "that date is after today. To accrue it anyway, add --ahead"
+pub table Refusal   | message: Str {
+  other_terms       | "that bond is already in the book, with other terms"
+  unknown_bond      | "that bond isn't in the book"
+  reference_taken   | "that reference belongs to another trade"
+  day_closed        | "that day has already been accrued. To correct it, add --late"
+  outside_term      | "that date isn't in any of the bond's coupon periods"
+  oversold          | "that's more than is held, on that day or after a later sale"
+  too_large         | "that would take the position over one trillion"
+  unknown_reference | "no trade has that reference"
+  needed_by_sale    | "without that purchase, a sale would be for more than is held"
+  after_today       | "that date is after today. To accrue it anyway, add --ahead"
 }
 
 // Asking for the same change twice is harmless, so a command can be repeated after a crash.
@@ -48,11 +50,22 @@ pub type Outcome = added | added_late(List<Correction>) | repeated
 
 pub type Book {
   pub readonly positions: Map<Name, Position>,
+  // The trades that stand, and those that have been cancelled.
   pub readonly trades: Map<Name, Trade>,
-  pub readonly first_settlement: Day?,
+  pub readonly cancelled: Map<Name, Trade>,
   pub readonly accrued_through: Day?,
 }
-  claim every _, trade in @trades { @positions.has(trade.bond) }
+  claim every reference, trade in @trades {
+    trade.reference == reference
+      and @positions.get(trade.bond) is some(position)
+      and position.terms.is_in_term(trade.settles.day_number())
+  }
+
+  // A cancelled trade never stands again, and its reference stays taken.
+  claim every reference, _ in @cancelled { not @trades.has(reference) }
+  claim every method {
+    every reference, trade in old @cancelled { @cancelled.get(reference) == trade }
+  }
 
   // What's held on a day is what's been bought by then, less what's been sold. Each reference
   // counts once.
@@ -68,21 +81,6 @@ pub type Book {
     if position.last_posted is some(day) { @is_closed(day) }
   }
 
-  // Accrual begins at the earliest settlement, and nothing is held before it.
-  claim if @first_settlement is some(first) {
-    (every _, trade in @trades { first <= trade.settles.day_number() })
-      and any _, trade in @trades { first == trade.settles.day_number() }
-  } else {
-    @trades.is_empty()
-  }
-
-  claim if @accrued_through is some(last) { @first_settlement is some(first) and first <= last }
-  claim every _, position in @positions {
-    every day: Day {
-      if position.holdings.face_on(day) > 0 { @first_settlement is some(first) and first <= day }
-    }
-  }
-
   // No day is closed while a position is still owed its interest.
   claim if @accrued_through is some(last) {
     every _, position in @positions { position.is_posted_before(last + 1) }
@@ -96,7 +94,7 @@ pub type Book {
   }
 
 pub fn Book.new() -> Book {
-  Book { positions: Map(), trades: Map(), first_settlement: none, accrued_through: none }
+  Book { positions: Map(), trades: Map(), cancelled: Map(), accrued_through: none }
 }
 
 pub fn Book.is_closed(self, day: Day) -> Bool { @accrued_through is some(last) and day <= last }
@@ -105,6 +103,31 @@ spec fn Book.has_same_positions(self, before: Book, apart_from: Name) -> Bool {
   every name: Name {
     name == apart_from or identical(@positions.get(name), before.positions.get(name))
   }
+}
+
+// This trade has left the other positions alone, and its own position's terms and postings. Unless
+// it's late, it has left the totals and the residue alone too.
+spec fn Book.has_same_postings(self, before: Book, trade: Trade) -> Bool {
+  is_late = @is_closed(trade.settles.day_number())
+  @has_same_positions(before, apart_from: trade.bond)
+    and if before.positions.get(trade.bond) is some(earlier) {
+      @positions.get(trade.bond) is some(position) and position.has_postings_of(earlier, is_late)
+    } else {
+      not @positions.has(trade.bond)
+    }
+}
+
+spec fn Book.has_same_trades(self, before: Book, apart_from: Name) -> Bool {
+  every other: Name {
+    other == apart_from
+      or (@trades.get(other) == before.trades.get(other)
+        and @cancelled.get(other) == before.cancelled.get(other))
+  }
+}
+
+// The trade that has this reference, whether it stands or has been cancelled.
+pub fn Book.find_trade(self, reference: Name) -> read Trade? {
+  @trades.get(reference) else @cancelled.get(reference)
 }
 
 pub fn Book.add_bond(edit self, name: Name, terms: Terms) -> Outcome {
@@ -134,7 +157,7 @@ pub fn Book.add_bond(edit self, name: Name, terms: Terms) -> Outcome {
 }
 
 pub spec fn Book.accepts(self, trade: Trade, may_be_late: Bool) -> Bool {
-  if @trades.get(trade.reference) is some(booked) { return booked == trade }
+  if @find_trade(trade.reference) is some(booked) { return booked == trade }
   (may_be_late or not @is_closed(trade.settles.day_number()))
     and @positions.get(trade.bond) is some(position)
     and position.can_trade(trade.settles.day_number(), trade.change())
@@ -174,11 +197,11 @@ fn change_holding(
 }
 
 pub fn Book.add_trade(edit self, trade: Trade, may_be_late: Bool = false) -> Outcome {
-  // A reference is booked only once.
-  claim if (old self).trades.has(trade.reference) { identical(self, old self) }
-  claim if succeeds { @trades.get(trade.reference) == trade }
+  // A reference is booked only once, even if it has been cancelled.
+  claim if (old self).find_trade(trade.reference) is not none { identical(self, old self) }
+  claim if succeeds { @find_trade(trade.reference) == trade }
   claim if succeeds {
-    (result is :repeated) == (old self).trades.has(trade.reference)
+    (result is :repeated) == ((old self).find_trade(trade.reference) is not none)
   }
 
   // A fair trade is accepted, and so is a repeat. Any other changes nothing.
@@ -200,29 +223,21 @@ pub fn Book.add_trade(edit self, trade: Trade, may_be_late: Bool = false) -> Out
     }
   }
 
-  // Its position keeps its terms and its postings, and unless it's late, its totals and residue.
-  claim if (old self).positions.get(trade.bond) is some(before) {
-    @positions.get(trade.bond) is some(after)
-      and after.has_postings_of(before, is_late: @is_closed(trade.settles.day_number()))
-  }
-
   claim if succeeds and result is :added { not @is_closed(trade.settles.day_number()) }
   claim if succeeds and result is :added_late(corrections) {
     @is_closed(trade.settles.day_number()) and @has_corrected(old self, trade.bond, corrections)
   }
 
   // Nothing else changes.
-  claim @has_same_positions(old self, apart_from: trade.bond)
-  claim every other: Name {
-    other == trade.reference or @trades.get(other) == (old self).trades.get(other)
-  }
-
+  claim @has_same_postings(old self, trade)
+  claim @has_same_trades(old self, apart_from: trade.reference)
+  claim identical(@cancelled, old @cancelled)
   claim @accrued_through == old @accrued_through
 
   // What was held on a day that has been accrued changes only on request.
   claim if @is_closed(trade.settles.day_number()) and not may_be_late { identical(self, old self) }
 
-  if @trades.get(trade.reference) is some(booked) {
+  if @find_trade(trade.reference) is some(booked) {
     if booked != trade { fail Refusal.reference_taken }
     return :repeated
   }
@@ -233,13 +248,80 @@ pub fn Book.add_trade(edit self, trade: Trade, may_be_late: Bool = false) -> Out
   edit position = @positions.get(trade.bond) else fail Refusal.unknown_bond
   corrections = change_holding(edit position, trade.settles, trade.change(), @accrued_through)
   @trades[trade.reference] = trade
-  @first_settlement = min(day, @first_settlement else day)
   if corrections is some(made) { :added_late(made) } else { :added }
+}
+
+pub spec fn Book.can_cancel(self, reference: Name, may_be_late: Bool) -> Bool {
+  trade = @trades.get(reference) else return @cancelled.has(reference)
+  (may_be_late or not @is_closed(trade.settles.day_number()))
+    and @positions.get(trade.bond) is some(position)
+    and position.holdings.has_room_for(trade.settles.day_number(), -trade.change())
+}
+
+// Takes a trade out of the holdings, and returns it with its corrections. It returns none if the
+// trade was cancelled before.
+pub fn Book.cancel(
+  edit self,
+  reference: Name,
+  may_be_late: Bool = false,
+) -> (Trade, List<Correction>)? {
+  // A fair cancellation is accepted, and so is a repeat. Only the first changes anything.
+  claim succeeds == (old self).can_cancel(reference, may_be_late)
+  claim if succeeds { (result is none) == (old @cancelled).has(reference) }
+  claim if fails or result is none { identical(self, old self) }
+
+  // The trade no longer stands, so by the book's claims it's out of the holdings.
+  claim if succeeds and result is some((trade, _)) {
+    (old @trades).get(reference) == trade and @cancelled.get(reference) == trade
+  }
+
+  claim if succeeds and result is some((trade, corrections)) {
+    if @is_closed(trade.settles.day_number()) {
+      @has_corrected(old self, trade.bond, corrections)
+    } else {
+      corrections.is_empty()
+    }
+  }
+
+  // Nothing else changes.
+  claim if (old @trades).get(reference) is some(trade) { @has_same_postings(old self, trade) }
+  claim @has_same_trades(old self, apart_from: reference)
+  claim @accrued_through == old @accrued_through
+
+  if @cancelled.has(reference) { return none }
+  trade = @trades.get(reference) else fail Refusal.unknown_reference
+  if @is_closed(trade.settles.day_number()) and not may_be_late { fail Refusal.day_closed }
+
+  edit position = @positions.get(trade.bond) else panic("a trade's bond is in the book")
+  corrections = change_holding(
+    edit position,
+    trade.settles,
+    -trade.change(),
+    @accrued_through,
+  ) catch :oversold {
+    fail Refusal.needed_by_sale
+  }
+
+  _ = @trades.swap_remove(reference)
+  @cancelled[reference] = trade
+  (trade, corrections else [])
+}
+
+// Accrual begins at the earliest trade that stands.
+pub fn Book.first_settlement(self) -> Day? {
+  claim if result is some(first) {
+    (every _, trade in @trades { first <= trade.settles.day_number() })
+      and any _, trade in @trades { first == trade.settles.day_number() }
+  } else {
+    @trades.is_empty()
+  }
+
+  @trades.map((_, trade) => trade.settles.day_number()).min()
 }
 
 // The first day that hasn't been accrued. There's none until a trade is booked.
 pub fn Book.next_day(self) -> Day? {
-  if @accrued_through is some(last) { Day.of(last + 1) } else { @first_settlement }
+  if @accrued_through is some(last) { Day.of(last + 1) } else { @first_settlement() }
 }
 
 pub fn Book.is_behind(self, through: Date) -> Bool {
@@ -277,10 +359,10 @@ pub fn Book.accrue_next_day(edit self) -> DayPostings {
   claim if old @accrued_through is some(last) {
     result.date.day_number() == last + 1
   } else {
-    result.date.day_number() == @first_settlement
+    result.date.day_number() == (old self).first_settlement()
   }
 
-  claim @first_settlement == old @first_settlement and identical(@trades, old @trades)
+  claim identical(@trades, old @trades) and identical(@cancelled, old @cancelled)
 
   // Every position that's held that day is posted.
   claim every _, position in @positions {

@@ -6,12 +6,13 @@ import ./books { Book, DayPostings, Name, Trade }
 import ./positions { Correction }
 
 // A day's postings are all in one entry, so a crash leaves either the whole day or none of it. So
-// are a late trade and its corrections.
+// are a late trade or a cancellation and its corrections.
 pub type Entry =
   | bond(Name, Terms)
   | trade(Trade)
   | day(DayPostings)
   | late_trade(Trade, List<Correction>)
+  | cancellation(Trade, List<Correction>)
 
 pub Entry is Bytes { is_saved = true }
 
@@ -20,12 +21,14 @@ claim every entry: Entry { bytes.try_decode<Entry>(bytes.encode(entry)) == entry
 pub type Request =
   | add_bond(Name, Terms)
   | add_trade(Trade, may_be_late: Bool)
+  | cancel(Name, may_be_late: Bool)
   | accrue_through(Date)
 
 pub spec fn Request.is_done_in(self, book: Book) -> Bool {
   match self {
     :add_bond(name, terms) => book.positions.get(name)?.terms == terms
-    :add_trade(trade, _) => book.trades.get(trade.reference) == trade
+    :add_trade(trade, _) => book.find_trade(trade.reference) == trade
+    :cancel(reference, _) => book.cancelled.has(reference)
     :accrue_through(last) => book.has_reached(last)
   }
 }
@@ -38,7 +41,20 @@ pub spec fn Request.calls_for(self, entry: Entry) -> Bool {
       :late_trade(booked, _) => booked == trade and may_be_late
       else => false
     }
+    :cancel(reference, _) => entry is :cancellation(trade, _) and trade.reference == reference
     :accrue_through(last) => entry is :day(posted) and posted.date.day_number() <= last.day_number()
+  }
+}
+
+// The corrections in a trade's entry are just the ones that took the book on from `before`.
+spec fn Entry.lists_corrections_of(self, book: Book, before: Book) -> Bool {
+  match self {
+    :bond(_, _) | :day(_) => true
+    :trade(trade) => not book.is_closed(trade.settles.day_number())
+    :late_trade(trade, corrections) | :cancellation(trade, corrections) => {
+      if not book.is_closed(trade.settles.day_number()) { return corrections.is_empty() }
+      book.has_corrected(before, trade.bond, corrections)
+    }
   }
 }
 
@@ -54,14 +70,13 @@ pub fn advance(edit book: Book, request: Request) -> Entry? {
     book.accrued_through == posted.date.day_number() and posted.lists_postings_of(book)
   }
 
-  claim if succeeds and result is some(:late_trade(trade, corrections)) {
-    book.has_corrected(old book, trade.bond, corrections)
-  }
+  claim if succeeds and result is some(entry) { entry.lists_corrections_of(book, old book) }
 
   // It refuses just what the book refuses.
   claim succeeds == match request {
     :add_bond(name, terms) => ((old book).positions.get(name)?.terms else terms) == terms
     :add_trade(trade, may_be_late) => (old book).accepts(trade, may_be_late)
+    :cancel(reference, may_be_late) => (old book).can_cancel(reference, may_be_late)
     :accrue_through(_) => true
   }
 
@@ -71,6 +86,10 @@ pub fn advance(edit book: Book, request: Request) -> Entry? {
       :added => return :trade(trade)
       :added_late(corrections) => return :late_trade(trade, corrections)
       :repeated => {}
+    }
+    :cancel(reference, may_be_late) => if book.cancel(reference, may_be_late)
+        is some((trade, corrections)) {
+      return :cancellation(trade, corrections)
     }
     :accrue_through(last) => if book.is_behind(last) { return :day(book.accrue_next_day()) }
   }
@@ -90,19 +109,19 @@ pub fn replay(edit book: Book, entry: Entry) -> Bool {
   // So is a day that has lost a posting, or gained one, or has one that differs.
   claim if entry is :day(posted) and result { posted.lists_postings_of(book) }
 
-  // So is a late trade whose corrections aren't the ones that put its bond right.
-  claim if entry is :late_trade(trade, corrections) and result {
-    book.has_corrected(old book, trade.bond, corrections)
-  }
+  // So is a late trade or a cancellation whose corrections aren't the ones that put its bond right.
+  claim if result { entry.lists_corrections_of(book, old book) }
 
-  // And so is one with a day left out, or with a bond or a trade that's there twice or is refused.
+  // And so is one with a day left out, or with any other change that's there twice or is refused.
   claim if result {
     match entry {
       :bond(name, _) => not (old book).positions.has(name)
       :trade(trade) =>
-        not (old book).trades.has(trade.reference) and (old book).accepts(trade, false)
+        (old book).find_trade(trade.reference) is none and (old book).accepts(trade, false)
       :late_trade(trade, _) =>
-        not (old book).trades.has(trade.reference) and (old book).accepts(trade, true)
+        (old book).find_trade(trade.reference) is none and (old book).accepts(trade, true)
+      :cancellation(trade, _) => (old book).trades.get(trade.reference) == trade
+        and (old book).can_cancel(trade.reference, true)
       :day(posted) => posted.date.day_number() == (old book).next_day()
     }
   }
@@ -112,6 +131,10 @@ pub fn replay(edit book: Book, entry: Entry) -> Bool {
     :trade(trade) => book.add_trade(trade) == :added
     :late_trade(trade, corrections) =>
       book.add_trade(trade, may_be_late: true) is :added_late(made) and made == corrections
+    :cancellation(trade, corrections) => book.cancel(trade.reference, may_be_late: true)
+        is some((cancelled, made))
+      and cancelled == trade
+      and made == corrections
     :day(posted) => book.is_behind(posted.date) and book.accrue_next_day() == posted
   } catch _ {
     false

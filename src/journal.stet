@@ -81,9 +81,12 @@ fn save(entry: Entry) {
   wait_for_disk(number)
 }
 
+// The book after a request, and whether there was anything to do.
+pub data Done { book: Book, has_changed: Bool }
+
 // Carries out a request, once other commands have finished with the book. Each entry is reported
-// when it's on disk. Returns whether there was anything to do.
-pub fn carry_out<E>(folder: Path, request: Request, report: fn(Entry) fails E) -> Bool {
+// when it's on disk.
+pub fn carry_out<E>(folder: Path, request: Request, report: fn(Entry) fails E) -> Done {
   // It journals only what was asked for, so an accrual goes no further than its date.
   claim before save(entry) { request.calls_for(entry) }
 
@@ -132,5 +135,5 @@ pub fn carry_out<E>(folder: Path, request: Request, report: fn(Entry) fails E) -
     )
   }
 
-  has_changed
+  Done { book, has_changed }
 }

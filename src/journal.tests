@@ -27,7 +27,7 @@ fn expect_rejected() {
 test "a sound journal is accepted" {
   write_journal(encoded(sound_entries()))
   expect read_book("book", _ => {}).accrued_through == model.model_date(2).day_number()
-  expect carry_out("book", next_day, _ => {})
+  expect carry_out("book", next_day, _ => {}).has_changed
 }
 
 type Slip = lost | doubled | extra | amount | face | residue | bond

@@ -25,6 +25,7 @@ type Command =
   | bond(name: Name, BondOptions)                     // add a bond's terms
   | buy(bond: Name, face: TradedFace, TradeOptions)   // book a purchase
   | sell(bond: Name, face: TradedFace, TradeOptions)  // book a sale
+  | cancel(ref: Name, CancelOptions)                  // take a trade out of the holdings
   | accrue(through: Date, AccrueOptions)              // accrue each day that's due, up to this date
   | postings(bond: Name, PostingsOptions)             // print a position's postings and corrections
 
@@ -38,6 +39,10 @@ data TradeOptions {
   settles: Date,    // the first day that the buyer earns
   reference: Name,  // your id for the trade, which is only booked once
   late: Bool,       // allow a day that has been accrued, and post corrections
+}
+
+data CancelOptions {
+  late: Bool,  // allow a day that has been accrued, and post corrections
 }
 
 data AccrueOptions {
@@ -59,6 +64,7 @@ BondOptions is cli.Cli {
 }
 
 TradeOptions is cli.Cli { settles as "--settles DATE", reference as "--ref ID" }
+CancelOptions is cli.Cli
 AccrueOptions is cli.Cli
 
 PostingsOptions is cli.Cli {
@@ -76,6 +82,7 @@ fn announce(entry: Entry) {
     :bond(name, _) => "added bond {name}"
     :trade(trade) => "booked {trade_line(trade)}"
     :late_trade(trade, corrections) => with_corrections("booked", trade, corrections)
+    :cancellation(trade, corrections) => with_corrections("cancelled", trade, corrections)
     :day(day) => {
       total = day.postings.sum(((_, posting)) => posting.amount)
       "accrued {day.date}: {total} on {day.postings.size.with_noun("position", "positions")}"
@@ -91,13 +98,22 @@ fn with_corrections(done: Str, trade: Trade, corrections: [Correction]) -> Text 
 
 fn print_line(line: Str) { io.write_stdout("{line}\n") }
 
-fn change(folder: Path, request: Request, if_unchanged: Str) {
-  if not journal.carry_out(folder, request, entry => announce(entry)) { print_line(if_unchanged) }
+fn change(folder: Path, request: Request) {
+  done = journal.carry_out(folder, request, entry => announce(entry))
+  if done.has_changed { return }
+
+  print_line(match request {
+    :add_bond(name, _) => "{name} is already in the book"
+    :add_trade(Trade { reference, .. }, _) | :cancel(reference, _) => {
+      "{reference} is already {if done.book.cancelled.has(reference) { "cancelled" } else { "booked" }}"
+    }
+    :accrue_through(last) => "nothing is left to accrue through {last}"
+  })
 }
 
 fn book_trade(folder: Path, side: Side, bond: Name, face: TradedFace, options: TradeOptions) {
   trade = Trade { reference: options.reference, bond, side, face, settles: options.settles }
-  change(folder, :add_trade(trade, options.late), "{trade.reference} is already booked")
+  change(folder, :add_trade(trade, options.late))
 }
 
 // A day that's been accrued is closed for good, so a mistyped year mustn't close the years to come.
@@ -106,7 +122,7 @@ fn accrue(folder: Path, through: Date, options: AccrueOptions) {
     fail Refusal.after_today
   }
 
-  change(folder, :accrue_through(through), "nothing is left to accrue through {through}")
+  change(folder, :accrue_through(through))
 }
 
 fn print_postings(folder: Path, bond: Name, options: PostingsOptions) {
@@ -129,10 +145,11 @@ fn run(folder: Path, command: Command) {
   match command {
     :bond(name, options) => {
       terms = Terms { rate: options.rate, frequency: options.pays, matures: options.matures }
-      change(folder, :add_bond(name, terms), "{name} is already in the book")
+      change(folder, :add_bond(name, terms))
     }
     :buy(bond, face, options) => book_trade(folder, :buy, bond, face, options)
     :sell(bond, face, options) => book_trade(folder, :sell, bond, face, options)
+    :cancel(reference, options) => change(folder, :cancel(reference, options.late))
     :accrue(through, options) => accrue(folder, through, options)
     :postings(bond, options) => print_postings(folder, bond, options)
   }

@@ -224,6 +224,102 @@ test "--late lifts no other check, and makes no difference on an open day" with 
   })
 }
 
+test "a late trade and a cancellation put each period right" with scenarios {
+  with_tool(() => {
+    start_m()
+    _ = output("{buy_m} --late")
+    expect run_command("cancel t1") == refused(needs_late)
+    expect output("cancel t1 --late") == """
+      cancelled t1: buy 1000000.00 of M, settling 2025-01-30
+      correction 2025-02-03 for t1, period from 2025-01-01: -322.58
+      correction 2025-02-03 for t1, period from 2025-02-01: -357.14
+
+      """
+
+    expect output("accrue 2025-02-03") == "accrued 2025-02-03: 89.28 on 1 position\n"
+    expect output("postings M --period 2025-01-15") == """
+      M: 6% monthly, matures 2030-01-01, accrued through 2025-02-03
+      date              face  posted  cents carried
+      2025-01-30  1000000.00  161.29         0.0322
+      2025-01-31  1000000.00  161.29         0.0645
+      total                   322.58
+      correction 2025-02-03 for t2, period from 2025-01-01: 2500.00
+      correction 2025-02-03 for t1, period from 2025-01-01: -322.58
+      total with corrections: 2500.00
+
+      """
+
+    expect output("postings M --from 2025-02-02") == """
+      M: 6% monthly, matures 2030-01-01, accrued through 2025-02-03
+      date              face  posted  cents carried
+      2025-02-02  1000000.00  178.57         0.3502
+      2025-02-03   500000.00   89.28         0.7142
+      total                   267.85
+      correction 2025-02-03 for t2, period from 2025-01-01: 2500.00
+      correction 2025-02-03 for t2, period from 2025-02-01: 178.57
+      correction 2025-02-03 for t1, period from 2025-01-01: -322.58
+      correction 2025-02-03 for t1, period from 2025-02-01: -357.14
+      total with corrections: 2266.70
+
+      """
+  })
+}
+
+test "a cancelled reference stays taken, and no repeat needs --late" with scenarios {
+  with_tool(() => {
+    start_m()
+    _ = output("cancel t1 --late")
+    report = output("postings M")
+
+    for option in ["", " --late"] {
+      for again in ["cancel t1", "buy M 1000000 --settles 2025-01-30 --ref t1"] {
+        expect output("{again}{option}") == "t1 is already cancelled\n"
+      }
+
+      expect run_command("buy M 1000000 --settles 2025-02-03 --ref t1{option}")
+        == refused("that reference belongs to another trade")
+    }
+
+    // The days stay closed, though no trade is left.
+    expect output("postings M") == report
+    expect run_command(buy_m) == refused(needs_late)
+    expect output("accrue 2025-02-03") == "accrued 2025-02-03: 0.00 on 0 positions\n"
+  })
+}
+
+test "a cancellation is refused if it would take any day's holding out of range" with scenarios {
+  with_tool(() => {
+    for command in [
+      add_a,
+      buy_a,
+      "sell A 1000 --settles 2020-04-17 --ref t2",
+      "buy A 1000000000000 --settles 2020-04-19 --ref t3",
+    ] {
+      _ = output(command)
+    }
+
+    if each(true, false) { _ = output("accrue 2020-04-17") }
+    report = output("postings A")
+    expect run_command("cancel t1 --late")
+      == refused("without that purchase, a sale would be for more than is held")
+    expect run_command("cancel t2 --late")
+      == refused("that would take the position over one trillion")
+    expect run_command("cancel T1 --late") == refused("no trade has that reference")
+    expect output("postings A") == report
+  })
+}
+
+test "accrual begins at the earliest trade that still stands" with scenarios {
+  with_tool(() => {
+    for command in [add_a, "buy A 1000 --settles 2010-04-15 --ref typo"] { _ = output(command) }
+    expect output("cancel typo{each("", " --late")}")
+      == "cancelled typo: buy 1000.00 of A, settling 2010-04-15\n"
+    expect output("accrue 2020-04-15") == "nothing is left to accrue through 2020-04-15\n"
+    _ = output(buy_a)
+    expect output("accrue 2020-04-15") == "accrued 2020-04-15: 0.33 on 1 position\n"
+  })
+}
+
 test "a correction is dated after the last accrued day, even past maturity" with scenarios {
   (last, dated) = each(("9999-12-30", "9999-12-31"), ("9999-12-31", "10000-01-01"))
   with_tool(() => {

@@ -58,7 +58,7 @@ pub fn History.gather(edit self, entry: Entry) {
     :day(day) => if day.postings.first_where(((name, _)) => name == @bond) is some(found) {
       @postings.push((day.date, found.1))
     }
-    :late_trade(trade, corrections) => if trade.bond == @bond {
+    :late_trade(trade, corrections) | :cancellation(trade, corrections) => if trade.bond == @bond {
       for made in corrections { @corrections.push((trade.reference, made)) }
     }
   }
