@@ -13,7 +13,7 @@ import ./entries { Entry, Request }
 import ./journal
 import ./money { Rate }
 import ./positions { Correction }
-import ./statements { History, Span, correction_line, trade_line }
+import ./statements { History, Span, correction_line, trade_line, trade_list }
 
 // Accrues interest on bond positions daily, in whole cents. Dates are written as 2026-05-15.
 data Options {
@@ -28,6 +28,7 @@ type Command =
   | cancel(ref: Name, CancelOptions)                  // take a trade out of the holdings
   | accrue(through: Date, AccrueOptions)              // accrue each day that's due, up to this date
   | postings(bond: Name, PostingsOptions)             // print a position's postings and corrections
+  | trades(bond: Name)                                // list a bond's trades
 
 data BondOptions {
   rate: Rate,       // the yearly rate, in percent
@@ -137,10 +138,15 @@ fn print_postings(folder: Path, bond: Name, options: PostingsOptions) {
   io.with_stdout(add => add(statement))
 }
 
+fn print_trades(folder: Path, bond: Name) {
+  list = trade_list(journal.read_book(folder, _ => {}), bond)
+  io.with_stdout(add => add(list))
+}
+
 fn run(folder: Path, command: Command) {
   // Output that's lost is a failure like any other. Only a report, which leaves nothing half done,
   // may be ended by a closed pipe.
-  claim never uses Stdout except [io.write_stdout, print_postings]
+  claim never uses Stdout except [io.write_stdout, print_postings, print_trades]
 
   match command {
     :bond(name, options) => {
@@ -152,6 +158,7 @@ fn run(folder: Path, command: Command) {
     :cancel(reference, options) => change(folder, :cancel(reference, options.late))
     :accrue(through, options) => accrue(folder, through, options)
     :postings(bond, options) => print_postings(folder, bond, options)
+    :trades(bond) => print_trades(folder, bond)
   }
 }
 

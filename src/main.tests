@@ -320,6 +320,35 @@ test "accrual begins at the earliest trade that still stands" with scenarios {
   })
 }
 
+test "trades lists a bond's trades by day and then by reference" with scenarios {
+  with_tool(() => {
+    start_m()
+    _ = output(add_a)
+    expect output("trades A") == ""
+    expect run_command("trades B") == refused("that bond isn't in the book")
+
+    for command in [
+      "sell M 2 --settles 2025-02-03 --ref t9",
+      "buy M 3 --settles 2025-02-03 --ref t10",
+      "buy M 4 --settles 2025-02-03 --ref U",
+      "buy A 5 --settles 2025-02-03 --ref other",
+      "{buy_m} --late",
+      "cancel t1 --late",
+    ] {
+      _ = output(command)
+    }
+
+    expect output("trades M") == """
+      t2: buy 500000.00 of M, settling 2025-01-01
+      t1: buy 1000000.00 of M, settling 2025-01-30, cancelled
+      U: buy 4.00 of M, settling 2025-02-03
+      t10: buy 3.00 of M, settling 2025-02-03
+      t9: sell 2.00 of M, settling 2025-02-03
+
+      """
+  })
+}
+
 test "a correction is dated after the last accrued day, even past maturity" with scenarios {
   (last, dated) = each(("9999-12-30", "9999-12-31"), ("9999-12-31", "10000-01-01"))
   with_tool(() => {

@@ -1,4 +1,4 @@
-// Lays out a position's postings for a range of dates.
+// Lays out a position's trades, and its postings and corrections for a range of dates.
 import time { Date }
 import unicode
 import ./accrual { Posting, Residue, parts_per_cent }
@@ -10,6 +10,21 @@ import ./positions { Correction }
 
 pub fn trade_line(trade: Trade) -> Text {
   "{trade.reference}: {trade.side} {trade.face} of {trade.bond}, settling {trade.settles}"
+}
+
+// A bond's trades, by settlement day and then by reference.
+pub fn trade_list(book: Book, bond: Name) -> Text {
+  if not book.positions.has(bond) { fail Refusal.unknown_bond }
+  var trades = (book.trades.values() + book.cancelled.values()).filter(trade => trade.bond == bond)
+  trades.sort_by(trade => (trade.settles, trade.reference[..]))
+
+  var lines = ""
+  for trade in trades {
+    note = if book.cancelled.has(trade.reference) { ", cancelled" } else { "" }
+    lines.add("{trade_line(trade)}{note}\n")
+  }
+
+  lines
 }
 
 pub fn correction_line(reference: Name, correction: Correction) -> Text {

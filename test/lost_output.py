@@ -13,6 +13,8 @@ CHANGES = [
     "buy A 1000 --settles 2020-04-15 --ref t1",
     "sell A 400 --settles 2020-04-20 --ref t2",
     "accrue 2020-05-20",
+    "buy A 300 --settles 2020-04-10 --ref t3 --late",
+    "cancel t2 --late",
 ]
 
 
@@ -46,9 +48,10 @@ for book, stdout in [("full", full_disk), ("closed", closed_pipe)]:
         expect_failure(book, command, stdout)  # Now it only has to say that there's nothing to do.
     assert succeed(book, "postings A") == succeed("good", "postings A")
 
-for command in ["postings A", "--help"]:
+for command in ["postings A", "trades A", "--help"]:
     expect_failure("good", command, full_disk)
 
 # A report leaves nothing half done, so it ends quietly when its reader does, as with `| head`.
-ran = run("good", "postings A", closed_pipe)
-assert ran.returncode == -signal.SIGPIPE and ran.stderr == "", ran
+for command in ["postings A", "trades A"]:
+    ran = run("good", command, closed_pipe)
+    assert ran.returncode == -signal.SIGPIPE and ran.stderr == "", ran
