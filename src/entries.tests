@@ -1,6 +1,8 @@
 import ./accrual { parts_per_cent }
 import ./helpers { date }
-import ./model { ModelBond, ModelPosting, Run, Step, last_day, model_date, scale }
+import ./model {
+  ModelBond, ModelCorrection, ModelPosting, Run, Step, busy_steps, last_day, model_date, scale,
+}
 
 const terms = Terms { rate: 12, frequency: :monthly, matures: date("2030-05-15") }
 
@@ -55,6 +57,25 @@ test "a posting that's off by a cent is rejected" {
   expect replayed(entries) is none
 }
 
+fn corrections_in(journal: [Entry], bond: ModelBond) -> List<ModelCorrection> {
+  day_zero = model_date(0).day_number()
+  var found = List<ModelCorrection>()
+  for entry in journal {
+    :late_trade(trade, corrections) | :cancellation(trade, corrections) = entry else continue
+    if trade.bond != bond.name { continue }
+    for made in corrections {
+      found.push(ModelCorrection {
+        day: made.made_after + 1 - day_zero,
+        reference: trade.reference,
+        start: made.period.start - day_zero,
+        cents: made.amount.units,
+      })
+    }
+  }
+
+  found
+}
+
 // Takes the steps, accrues what's left, and compares the whole journal with the model.
 fn check_against_model(steps: List<Step>) {
   run = Run(steps + [:accrue(last_day)])
@@ -78,6 +99,9 @@ fn check_against_model(steps: List<Step>) {
     }
 
     expect posted == run.expected_postings(bond)
+    expect corrections_in(run.journal, bond) == run.expected_corrections(bond)
+    expect i128(run.book.positions[bond.name].residue) * scale
+      == i128(run.expected_residue(bond)) * parts_per_cent
   }
 
   expect replayed(run.journal) == run.book
@@ -95,5 +119,23 @@ test "the postings agree with the model when a position changes around the leap 
     :accrue(57),
     :sell_out(bond, sold),
     :buy(bond, 101, bought_back),
+  ])
+}
+
+test "the corrections agree with the model over a long run" {
+  check_against_model(busy_steps(u64(each(0..60))))
+}
+
+test "the corrections agree with the model around the leap day, a gap and maturity" {
+  bond = each(ModelBond.all)
+  (settles, accrued) = (each(0, 58, 59, 60, 104), each(58, 59, 60, 104, 105, 424))
+  check_against_model([
+    :buy(bond, 123_456_789, 10),
+    :sell_out(bond, 12),
+    :accrue(accrued),
+    :buy_late(bond, 777_777, settles),
+    :accrue(accrued + 1),
+    :cancel(1, true),
+    :cancel(0, true),
   ])
 }

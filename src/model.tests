@@ -1,5 +1,6 @@
 // A plain model of the book, for the tests of other modules. It's written from the rules in
 // NOTES.md, and calls none of the book's arithmetic or its calendar.
+import random
 import time { Date }
 import ./bonds { Frequency, Terms }
 import ./books { Book, Refusal, Trade }
@@ -43,13 +44,19 @@ pub type Step =
   | buy(ModelBond, ModelCents, ModelDay)
   | sell(ModelBond, ModelCents, ModelDay)
   | sell_out(ModelBond, ModelDay)
+  | buy_late(ModelBond, ModelCents, ModelDay)
+  | sell_late(ModelBond, ModelCents, ModelDay)
+  | cancel(which: u8, is_late: Bool)
   | send_last_trade_again
   | accrue(ModelDay)
 
-data ModelTrade { bond: ModelBond, cents: Int, day: Int }
+data ModelTrade { bond: ModelBond, cents: Int, day: Int, is_cancelled: Bool = false }
 
 // The residue is the fraction `carried / scale` of a cent.
 pub data ModelPosting { day: Int, face: Int, cents: Int, carried: Int }
+
+// It's dated `day`, and is for the period that begins on `start`.
+pub data ModelCorrection { day: Int, reference: Text, start: Int, cents: Int }
 
 // Every period's length divides this.
 pub const scale = 29 * 30 * 31 * 90 * 91 * 92 * 181 * 365 * 366
@@ -57,17 +64,25 @@ pub const scale = 29 * 30 * 31 * 90 * 91 * 92 * 181 * 365 * 366
 // The model, and beside it the real book and its journal.
 pub type Run {
   trades: List<ModelTrade> = [],
+  postings: List<(ModelBond, ModelPosting)> = [],
+  corrections: List<(ModelBond, ModelCorrection)> = [],
+  first_accrued: Int? = none,
   pub readonly closed: Int? = none,
   pub readonly book: Book = Book.new(),
   pub readonly journal: List<Entry> = [],
 }
 
 fn held(trades: [ModelTrade], bond: ModelBond, day: Int) -> Int {
-  trades.sum(trade => if trade.bond == bond and trade.day <= day { trade.cents } else { 0 })
+  trades.sum(trade => if trade.bond == bond and trade.day <= day and not trade.is_cancelled {
+    trade.cents
+  } else {
+    0
+  })
 }
 
-// A day's posting is the growth in the whole cents of all the interest that's been earned so far.
-pub fn Run.expected_postings(self, bond: ModelBond) -> List<ModelPosting> {
+// What would have been posted had just the standing trades been booked, on time. A day's posting is
+// the growth in the whole cents of all the interest that's been earned so far.
+fn Run.on_time_postings(self, bond: ModelBond) -> List<ModelPosting> {
   var earned: i128 = 0, postings = List<ModelPosting>()
   for day in 0..min((@closed else -1) + 1, bond.maturity()) {
     face = held(@trades, bond, day)
@@ -83,19 +98,57 @@ pub fn Run.expected_postings(self, bond: ModelBond) -> List<ModelPosting> {
   postings
 }
 
+pub fn Run.expected_postings(self, bond: ModelBond) -> List<ModelPosting> {
+  @postings.filter(((its, _)) => its == bond).map(((_, posting)) => posting)
+}
+
+pub fn Run.expected_corrections(self, bond: ModelBond) -> List<ModelCorrection> {
+  @corrections.filter(((its, _)) => its == bond).map(((_, correction)) => correction)
+}
+
+pub fn Run.expected_residue(self, bond: ModelBond) -> Int {
+  @on_time_postings(bond).last()?.carried else 0
+}
+
 // The days that have been accrued, whether or not anything was held.
 pub fn Run.expected_days(self) -> List<Date> {
-  first = @trades.map(trade => trade.day).min() else return []
+  first = @first_accrued else return []
   model_date(first).through(model_date(@closed else -1))
 }
 
-fn Run.expected_refusal(self, wanted: ModelTrade) -> Refusal? {
-  if @closed is some(last) and wanted.day <= last { return :day_closed }
-  if wanted.day >= wanted.bond.maturity() { return :outside_term }
-  with_it = @trades + [wanted]
-  if with_it.any(trade => held(with_it, trade.bond, trade.day) < 0) { return :oversold }
-  if with_it.any(trade => held(with_it, trade.bond, trade.day) > most_cents) { return :too_large }
+fn Run.is_closed(self, day: Int) -> Bool { @closed is some(last) and day <= last }
+
+fn range_refusal(trades: [ModelTrade], if_negative: Refusal) -> Refusal? {
+  if trades.any(trade => held(trades, trade.bond, trade.day) < 0) { return if_negative }
+  if trades.any(trade => held(trades, trade.bond, trade.day) > most_cents) { return :too_large }
   none
+}
+
+fn Run.expected_refusal(self, wanted: ModelTrade, is_late: Bool) -> Refusal? {
+  if @is_closed(wanted.day) and not is_late { return :day_closed }
+  if wanted.day >= wanted.bond.maturity() { return :outside_term }
+  range_refusal(@trades + [wanted], :oversold)
+}
+
+fn cents_between(postings: [ModelPosting], start: Int, end: Int) -> Int {
+  postings.sum(posting => if start <= posting.day < end { posting.cents } else { 0 })
+}
+
+// Gives every period of this trade's bond what it should have, less what it has so far.
+fn Run.correct(edit self, number: Int) {
+  last = @closed else return
+  bond = @trades[number].bond
+  (due, posted) = (@on_time_postings(bond), @expected_postings(bond))
+  for at in 1..bond.coupon_days.size {
+    (start, end) = (bond.coupon_days[at - 1], bond.coupon_days[at])
+    corrected =
+      @expected_corrections(bond).filter(made => made.start == start).sum(made => made.cents)
+    cents = cents_between(due, start, end) - cents_between(posted, start, end) - corrected
+    if cents == 0 { continue }
+    @corrections.push(
+      (bond, ModelCorrection { day: last + 1, reference: "t{number}", start, cents })
+    )
+  }
 }
 
 // Carries out a request on the real book, which has to answer as the model does.
@@ -110,23 +163,54 @@ fn Run.carry_out(edit self, request: Request, expected: Refusal? = none) {
   expect refusal == expected
 }
 
-fn ModelTrade.request(self, number: Int) -> Request {
-  :add_trade(
-    Trade {
-      reference: "t{number}",
-      bond: @bond.name,
-      side: if @cents > 0 { :buy } else { :sell },
-      face: Money.units(@cents.abs()),
-      settles: model_date(@day),
-    },
-    false,
-  )
+fn ModelTrade.request(self, number: Int, is_late: Bool = false) -> Request {
+  trade = Trade {
+    reference: "t{number}",
+    bond: @bond.name,
+    side: if @cents > 0 { :buy } else { :sell },
+    face: Money.units(@cents.abs()),
+    settles: model_date(@day),
+  }
+
+  :add_trade(trade, is_late)
 }
 
-fn Run.trade(edit self, wanted: ModelTrade) {
-  refusal = @expected_refusal(wanted)
-  @carry_out(wanted.request(@trades.size), refusal)
-  if refusal is none { @trades.push(wanted) }
+fn Run.trade(edit self, wanted: ModelTrade, is_late: Bool = false) {
+  refusal = @expected_refusal(wanted, is_late)
+  @carry_out(wanted.request(@trades.size, is_late), refusal)
+  if refusal is not none { return }
+  @trades.push(wanted)
+  @correct(@trades.size - 1)
+}
+
+fn Run.cancel(edit self, number: Int, is_late: Bool) {
+  request = Request.cancel("t{number}", is_late)
+  trade = @trades.get(number) else return @carry_out(request, :unknown_reference)
+  if trade.is_cancelled { return @carry_out(request) }
+  if @is_closed(trade.day) and not is_late { return @carry_out(request, :day_closed) }
+
+  var without_it = copy @trades
+  without_it[number].is_cancelled = true
+  refusal = range_refusal(without_it, :needed_by_sale)
+  @carry_out(request, refusal)
+  if refusal is not none { return }
+  @trades = without_it
+  @correct(number)
+}
+
+fn Run.accrue(edit self, through: Int) {
+  @carry_out(:accrue_through(model_date(through)))
+  earliest = @trades.filter(trade => not trade.is_cancelled).map(trade => trade.day).min()
+  next = @closed.map(last => last + 1) else earliest else return
+  if next > through { return }
+
+  @first_accrued = @first_accrued else next
+  @closed = through
+  for bond in ModelBond.all {
+    for posting in @on_time_postings(bond) {
+      if posting.day >= next { @postings.push((bond, posting)) }
+    }
+  }
 }
 
 // Takes each step in both the model and a real book.
@@ -146,15 +230,36 @@ pub fn Run.new(steps: [Step]) -> Run {
         cents = held(run.trades, bond, day)
         if cents > 0 { run.trade(ModelTrade { bond, cents: -cents, day }) }
       }
+      :buy_late(bond, cents, day) => run.trade(ModelTrade { bond, cents, day }, is_late: true)
+      :sell_late(bond, cents, day) =>
+        run.trade(ModelTrade { bond, cents: -cents, day }, is_late: true)
+      :cancel(which, is_late) => run.cancel(which % (run.trades.size + 1), is_late)
       :send_last_trade_again => if run.trades.last() is some(last) {
         run.carry_out(last.request(run.trades.size - 1))
       }
-      :accrue(day) => {
-        run.carry_out(:accrue_through(model_date(day)))
-        if run.trades.any(trade => trade.day <= day) { run.closed = max(day, run.closed else day) }
-      }
+      :accrue(day) => run.accrue(day)
     }
   }
 
   run
+}
+
+// A long run in which most trades are late or cancelled, which generated steps seldom are. Amounts
+// are of every size, so that some corrections are a cent or nothing.
+pub fn busy_steps(seed: u64) -> List<Step> {
+  var rng = random.new(seed), steps = List<Step>()
+  for today in 5..last_day by 4 {
+    bond = ModelBond.all[rng.below(ModelBond.all.size)]
+    cents = 1 + rng.below(10.pow(rng.below(15)))
+    day = rng.below(today + 5)
+    steps.push(match rng.below(7) {
+      0 | 1 => :buy_late(bond, cents, day)
+      2 => :sell_late(bond, cents, day)
+      3 => :sell_out(bond, today)
+      4 => :cancel(u8(rng.below(today / 10 + 1)), true)
+      else => :accrue(today)
+    })
+  }
+
+  steps
 }

@@ -1,4 +1,6 @@
-import ./model { ModelBond, ModelDay, Run, Step, last_day, model_date, scale }
+import ./model {
+  ModelBond, ModelCorrection, ModelDay, Run, Step, busy_steps, last_day, model_date, scale,
+}
 
 expect in_cents(0) == "0.0000"
 expect in_cents(parts_per_cent / 3 * 2) == "0.6666"
@@ -15,9 +17,17 @@ fn History.rows(self, run: Run, span: Span) -> List<Text> {
   @statement(run.book, span).lines()[2..].map(line => line.words().list().join(" "))
 }
 
-fn money(cents: Int) -> Text { "{cents / 100}.{(cents % 100).zero_pad(2)}" }
+fn money(cents: Int) -> Text {
+  if cents < 0 { "-{money(-cents)}" } else { "{cents / 100}.{(cents % 100).zero_pad(2)}" }
+}
 
-fn expected_rows(run: Run, bond: ModelBond, first: Int, last: Int) -> List<Text> {
+fn expected_rows(
+  run: Run,
+  bond: ModelBond,
+  first: Int,
+  last: Int,
+  shows: fn(ModelCorrection) -> Bool,
+) -> List<Text> {
   var rows = List<Text>(), total = 0
   for posting in run.expected_postings(bond) {
     if posting.day < first or posting.day > last { continue }
@@ -26,13 +36,24 @@ fn expected_rows(run: Run, bond: ModelBond, first: Int, last: Int) -> List<Text>
     total += posting.cents
   }
 
-  rows + ["total {money(total)}"]
+  rows.push("total {money(total)}")
+  corrections = run.expected_corrections(bond).filter(shows)
+  for ModelCorrection { day, reference, start, cents } in corrections {
+    rows.push(
+      "correction {model_date(day)} for {reference}, period from {model_date(start)}: {money(cents)}"
+    )
+    total += cents
+  }
+
+  if not corrections.is_empty() { rows.push("total with corrections: {money(total)}") }
+  rows
 }
 
 fn check_range(run: Run, bond: ModelBond, from: Int?, to: Int?) {
   span = Span.between(from.map(day => model_date(day)), to.map(day => model_date(day)))
+  (first, last) = (from else 0, to else last_day + 1)
   expect history_of(run, bond).rows(run, span)
-    == expected_rows(run, bond, from else 0, to else last_day)
+    == expected_rows(run, bond, first, last, made => first <= made.day <= last)
 }
 
 fn check_period(run: Run, bond: ModelBond, day: Int) {
@@ -42,7 +63,8 @@ fn check_period(run: Run, bond: ModelBond, day: Int) {
     expect history.rows(run, span) fails :outside_term
   } else {
     (start, end) = bond.coupons_around(day)
-    expect history.rows(run, span) == expected_rows(run, bond, start, end - 1)
+    expect history.rows(run, span)
+      == expected_rows(run, bond, start, end - 1, made => made.start == start)
   }
 }
 
@@ -76,5 +98,28 @@ test "every range and period is right around a gap, a coupon date and the last d
     }
 
     for day in 53..=62 { check_period(run, bond, day) }
+  }
+}
+
+test "a statement's corrections agree with the model over a long run" {
+  run = Run(busy_steps(u64(each(0..8))))
+  for bond in ModelBond.all {
+    for start in bond.coupon_days { check_period(run, bond, start) }
+    for day in Set.of(run.expected_corrections(bond).map(made => made.day)) {
+      for end in day - 1..=day + 1 {
+        check_range(run, bond, end, none)
+        check_range(run, bond, none, end)
+      }
+    }
+  }
+}
+
+test "the report for a range of accrued dates never changes" {
+  steps = busy_steps(u64(each(0..8)))
+  (earlier, later) = (Run(steps[..each(40, 80)]), Run(steps))
+  span = Span.between(none, model_date(earlier.closed else panic("it has accrued by now")))
+  for bond in ModelBond.all {
+    expect history_of(later, bond).rows(later, span)
+      == history_of(earlier, bond).rows(earlier, span)
   }
 }
