@@ -1,6 +1,6 @@
 // These journals have sound checksums, so only replay can tell that they're wrong.
 import system { FakeDisk }
-import ./model { Run }
+import ./model { Run, Step }
 
 with Fs, Disk, FileInfo, FileControl = FakeDisk.new()
 
@@ -47,6 +47,39 @@ test "a journal whose last day has a wrong posting is rejected" {
   }
 
   write_journal(encoded(journal))
+  expect_rejected()
+}
+
+type LateSlip = none_at_all | lost | doubled | amount | date | period | trade | repeated
+
+test "a journal whose late trade or cancellation has a wrong correction is rejected" {
+  change = each(Step.buy_late(:fifteenth, 50_000, 1), Step.cancel(0, true))
+  var journal = Run([:buy(:fifteenth, 100_000, 0), :accrue(20), change]).journal
+  (slip, sound) = (each(LateSlip.all), journal[journal.size - 1])
+  :late_trade(trade, corrections) | :cancellation(trade, corrections) =
+    edit journal[journal.size - 1] else panic("that's a late change")
+
+  expect corrections.size == 2
+  match slip {
+    :none_at_all => corrections.clear()
+    :lost => _ = corrections.remove(1)
+    :doubled => corrections.push(corrections[1])
+    :amount => corrections[0].amount += 0.01
+    :date => corrections[0].made_after -= 1
+    :period => corrections[0].period = corrections[1].period
+    :trade => trade.face += 100
+    :repeated => journal.push(sound)
+  }
+
+  write_journal(encoded(journal))
+  expect_rejected()
+}
+
+test "a journal that has a late trade as an ordinary one is rejected" {
+  var journal =
+    Run([:buy(:fifteenth, 100_000, 0), :accrue(2), :buy_late(:fifteenth, 50_000, 1)]).journal
+  some(:late_trade(trade, _)) = journal.pop() else panic("that's a late trade")
+  write_journal(encoded(journal + [:trade(trade)]))
   expect_rejected()
 }
 

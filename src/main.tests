@@ -395,6 +395,20 @@ test "two commands at once act as if one ran after the other" with scenarios {
   })
 }
 
+// Late changes to that book. The sale needs the purchase that's cancelled.
+const late_sale = "sell A 600 --settles 2020-05-13 --ref t3 --late"
+const late_cancellation = "cancel t1 --late"
+
+test "a late change and another command at once act as if one ran after the other" with scenarios {
+  set_time_limit(120s)
+  first = each(late_sale, late_cancellation)
+  second = each(late_sale, late_cancellation, Step.accrual.command)
+  with_tool(() => {
+    start_book()
+    check_concurrent(first, second, reads: ["postings A", "trades A"])
+  })
+}
+
 test "a command that runs as the book is started never finds it half made" with scenarios {
   other = each(add_a, Step.bond.command, buy_a, "postings A")
   with_tool(() => check_concurrent(add_a, other, reads: read_all))
@@ -447,6 +461,41 @@ test "whatever fails, a trade that's sent again is booked once" with scenarios {
 
     _ = output("accrue 2020-05-14")
     expect posted("A") == ["0.33", "0.33", "1.34"]
+  })
+}
+
+test "whatever fails, a late change has all of its corrections or isn't made" with scenarios {
+  command = each(late_sale, late_cancellation)
+  with_tool(() => {
+    start_book()
+    _ = output("accrue 2020-05-16")
+    check_all_or_nothing(command, reads: ["postings A", "trades A"], ignored_files: [
+      "book/journal.end",
+    ])
+  })
+}
+
+test "whatever fails, a late change that's sent again is corrected once" with scenarios {
+  (command, reference, if_done, first, second, in_all) = each(
+    (late_sale, "t3", "booked", "-0.40", "-0.39", "0.85"),
+    (late_cancellation, "t1", "cancelled", "-1.00", "-0.64", "0.00"),
+  )
+
+  with_tool(() => {
+    start_book()
+    _ = output("accrue 2020-05-16")
+    interrupted = simulate(() => run_command(command))
+    if each(true, false) { power_loss() }
+
+    again = output(command)
+    if interrupted.stdout != "" { expect again == "{reference} is already {if_done}\n" }
+    power_loss()
+
+    expect output("postings A").lines()[8..] == [
+      "correction 2020-05-17 for {reference}, period from 2020-04-15: {first}",
+      "correction 2020-05-17 for {reference}, period from 2020-05-15: {second}",
+      "total with corrections: {in_all}",
+    ]
   })
 }
 
@@ -589,7 +638,7 @@ test "every command refuses a bad copy of a book, and leaves it as it is" with s
 
 fn expect_refused(folder: Str) {
   before = files_in(folder)
-  for command in ["postings A", add_a, buy_a, "accrue 2020-05-14"] {
+  for command in ["postings A", "trades A", add_a, buy_a, late_cancellation, "accrue 2020-05-14"] {
     ran = run_command("--book {folder} {command}")
     expect ran.exit_code == 3 and ran.stdout == "" and not ran.stderr.contains("there's no book")
     expect files_in(folder) == before
@@ -672,5 +721,23 @@ test "a book from an earlier version knows what it has booked, and goes on" with
     // A purchase that was booked ahead settles on the second of these days.
     expect output("accrue 2024-05-07")
       == "accrued 2024-05-06: 86.95 on 2 positions\naccrued 2024-05-07: 87.14 on 2 positions\n"
+  })
+}
+
+test "a book from an earlier version takes corrections for the days that it had accrued"
+    with scenarios {
+  with_tool(() => {
+    restore_old_book()
+
+    // This bond has matured, and its coupon on 202 is exactly 1.01.
+    expect output("buy HALF-CENT 101 --settles 2023-09-15 --ref t11 --late").lines()[1..]
+      == ["correction 2024-05-06 for t11, period from 2023-09-15: 0.50"]
+    expect total("postings HALF-CENT --period 2024-01-01") == "1.01"
+
+    // The sale goes back, so 57 more days of 184 are on a coupon of 21250.00 and not 15937.50.
+    expect output("cancel t9 --late").lines()[1..]
+      == ["correction 2024-05-06 for t9, period from 2024-02-29: 1645.72"]
+    _ = output("accrue 2024-08-30")
+    expect total("postings SEMIANNUAL --period 2024-08-30") == "21250.00"
   })
 }
