@@ -22,19 +22,33 @@ pub fn Holdings.face_on(self, day: Day) -> Amount {
   if begun == 0 { 0 } else { @steps[begun - 1].face }
 }
 
-// The face amount on this day, and the day on which it may next change, or `until` if that's
-// sooner.
-pub fn Holdings.run_from(self, day: Day, until: Int) -> (Amount, Int) {
-  proved require day < until
+// Some days in a row with the same face amount. They end before `until`.
+pub data Run { face: Amount, from: Day, until: Int }
 
-  claim day < result.1 <= until
-  claim every other: Day {
-    if day <= other < result.1 { @face_on(other) == result.0 }
+// Splits the days from `from` and before `until` wherever there's a step.
+pub fn Holdings.runs(self, from: Day, until: Day) -> List<Run> {
+  proved require from < until
+
+  claim result.size > 0 and result[0].from == from and result[result.size - 1].until == until
+  claim every i in 1..result.size { result[i - 1].until == result[i].from }
+  claim every run in result { from <= run.from < run.until <= until and @is_level(run) }
+
+  begun = @steps.partition_point(step => step.from <= from)
+  var runs = List<Run>(), run = Run { face: @face_on(from), from, until }
+  for step in @steps[begun..] {
+    if step.from >= until { break }
+    runs.push(Run { ..run, until: step.from })
+    run = Run { face: step.face, from: step.from, until }
   }
 
-  begun = @steps.partition_point(step => step.from <= day)
-  face: Amount = if begun == 0 { 0 } else { @steps[begun - 1].face }
-  (face, min(@steps.get(begun)?.from else until, until))
+  runs.push(run)
+  runs
+}
+
+pub spec fn Holdings.is_level(self, run: Run) -> Bool {
+  every day: Day {
+    if run.from <= day < run.until { @face_on(day) == run.face }
+  }
 }
 
 // After this change, from nothing to one trillion would be held on this day and every later one.

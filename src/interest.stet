@@ -61,11 +61,9 @@ pub fn accrue_period(
   claim result.0.units * parts_per_cent + result.1 == brought_forward + earned
 
   until = min(period.end(), last + 1)
-  var day: Int = period.start, coupon_days = 0
-  while day < until {
-    (face, next) = held.run_from(day, until)
-    coupon_days += terms.coupon(face).units * (next - day)
-    day = next
+  var coupon_days = 0
+  for run in held.runs(period.start, until) {
+    coupon_days += terms.coupon(run.face).units * (run.until - run.from)
   }
 
   parts = i128(coupon_days) * (parts_per_cent / period.days) + brought_forward
