@@ -2,13 +2,16 @@
 """Runs the built program on a fund's book, killing it again and again as it accrues.
 
 Every posting is then compared with one worked out in exact fractions, and so are the reports for
-ranges of dates and for coupon periods.
+ranges of dates and for coupon periods. Then it books and cancels thousands of late trades, killing
+some, and compares each period's total with what booking them on time would have given.
 """
 import calendar
 import math
 import os
 import random
+import resource
 import subprocess
+import time
 from datetime import date, timedelta
 from fractions import Fraction
 
@@ -118,3 +121,47 @@ for name, (rows, coupons) in expected.items():
     start, end = rng.choice([pair for pair in zip(coupons, coupons[1:]) if pair[0] <= LAST])
     check_report(name, rows, start, end - ONE_DAY, "--period", rng.choice([start, end - ONE_DAY]))
 print(f"{sum(len(rows) for rows, _ in expected.values())} postings are right after {kills} kills")
+
+
+def run_after_a_kill(*words):
+    """Kills one command in five at a random moment, and sends it again as a user would."""
+    if rng.randrange(5) == 0:
+        with subprocess.Popen([PROGRAM, *map(str, words)], stdout=subprocess.DEVNULL) as child:
+            time.sleep(rng.random() * 0.015)
+            child.kill()
+    run(*words)
+
+
+def cpu_seconds(*words):
+    before = resource.getrusage(resource.RUSAGE_CHILDREN).ru_utime
+    run(*words)
+    return resource.getrusage(resource.RUSAGE_CHILDREN).ru_utime - before
+
+
+os.mkdir("late")
+os.chdir("late")
+rate, matures, standing = "7.654321", date(2030, 1, 31), {}
+add_position("L", rate, "monthly", matures, [(FIRST, 10**12)])
+run("accrue", LAST - ONE_DAY)
+closed_report = run("postings", "L", "--to", LAST - ONE_DAY)
+for number in range(2000):
+    if number % 10 == 9:
+        reference = rng.choice(list(standing))
+        del standing[reference]
+        run_after_a_kill("cancel", reference, "--late")
+    else:
+        settles = LAST - ONE_DAY * rng.randint(1, rng.choice([7, 30, 400, (LAST - FIRST).days]))
+        side, cents = rng.choice(["buy", "sell"]), rng.randrange(1, 10 ** rng.randrange(1, 9))
+        standing[f"t{number}"] = (settles, cents if side == "buy" else -cents)
+        run_after_a_kill(side, "L", money(cents), "--settles", settles, "--ref", f"t{number}", "--late")
+
+assert run("postings", "L", "--to", LAST - ONE_DAY) == closed_report, "a closed range has changed"
+assert cpu_seconds("trades", "L") < 0.5, "the book is slow to open"
+run("accrue", LAST)
+rows = expected_rows(rate, 12, matures, [(FIRST, 10**12), *standing.values()])
+assert run("postings", "L", "--from", LAST).splitlines()[2].split() == rows[-1], "the residue is wrong"
+coupons = [coupon for coupon in coupon_dates(matures, 12) if coupon <= LAST]
+for start, end in zip(coupons, coupons[1:]):
+    total = sum(int(row[2].replace(".", "")) for row in rows if str(start) <= row[0] < str(end))
+    assert run("postings", "L", "--period", start).split()[-1] == money(total), f"{start} is wrong"
+print(f"{len(coupons) - 1} periods are right after 2000 late changes")
