@@ -22,6 +22,8 @@ const whole_rate = 100_000_000
 
 // What the issuer pays on this face amount for one period.
 pub fn Terms.coupon(self, face: Amount) -> Amount {
+  claim never panics
+
   // It's the nearest cent to face × rate ÷ coupons a year, and half a cent goes up.
   spec scale = 100 * 1_000_000 * @frequency.per_year
   claim -scale < 2 * (result.units * scale - face.units * @rate.units) <= scale
@@ -138,15 +140,18 @@ pub fn Terms.period_on(self, date: Date) -> Period? {
   Period { start: start.day_number(), days: time.days_between(start, end) }
 }
 
+// This is the period that begins on `start`, or none if that's after `last` or the bond has
+// matured.
+pub spec fn Terms.is_next_period(self, next: Period?, start: Int, last: Day) -> Bool {
+  period = next else return start > last or start >= @matures.day_number()
+  @has_period(period) and period.start == start and start <= last
+}
+
 // The period that follows one of this bond's, if it begins by the `last` day and before maturity.
 pub fn Terms.period_after(self, period: Period, last: Day) -> Period? {
   proved require @has_period(period)
 
-  claim if result is some(next) {
-    @has_period(next) and next.start == period.end() and next.start <= last
-  } else {
-    period.end() > last or period.end() >= @matures.day_number()
-  }
+  claim @is_next_period(result, period.end(), last)
 
   if period.end() > last { return none }
   @period_on(Date.from_day_number(period.end()))

@@ -3,6 +3,7 @@ import time { Date }
 import ./accrual { Posting }
 import ./bonds { Day, Period, Terms }
 import ./holdings { Change, OutOfRange }
+import ./interest
 import ./money { Amount }
 import ./positions { Correction, OutsideTerm, Position, are_well_made }
 
@@ -180,6 +181,12 @@ fn change_holding(
   change: Change,
   accrued_through: Day?,
 ) -> List<Correction>? {
+  proved require if accrued_through is some(last) {
+    position.is_unposted_from(last + 1) and position.is_posted_before(last + 1)
+  } else {
+    position.last_posted is none
+  }
+
   {
     if accrued_through is some(last) and settles.day_number() <= last {
       return position.trade_late(settles, change, last)
@@ -407,10 +414,23 @@ pub proof fn a_period_adds_up_to_its_coupon(book: Book, name: Name, period: Peri
   spec position = book.positions[name]
 
   require position.terms.has_period(period)
-  require book.accrued_through is some(last) and last >= period.start + period.days - 1
+  require book.accrued_through is some(last) and last >= period.end() - 1
   require every day: Day {
     if period.has(day) { position.face_on(day) == face }
   }
 
   claim position.total(period) == position.terms.coupon(face)
+
+  if book.accrued_through is some(last) {
+    positions.idle_days_need_no_posting(position, last + 1)
+    bonds.period_is_in_term(position.terms, period)
+    interest.level_days_earn_alike(
+      position.terms,
+      position.holdings,
+      period,
+      face,
+      period.start,
+      period.end(),
+    )
+  }
 }

@@ -35,7 +35,23 @@ pub fn Holdings.runs(self, from: Day, until: Day) -> List<Run> {
 
   begun = @steps.partition_point(step => step.from <= from)
   var runs = List<Run>(), run = Run { face: @face_on(from), from, until }
-  for step in @steps[begun..] {
+  for at, step in @steps[begun..] {
+    invariant from <= run.from < until and run.until == until
+    invariant if at == 0 {
+      run.from == from and run.face == @face_on(from)
+    } else {
+      run.from == @steps[begun + at - 1].from and run.face == @steps[begun + at - 1].face
+    }
+
+    invariant if runs.size == 0 {
+      run.from == from
+    } else {
+      runs[0].from == from and runs[runs.size - 1].until == run.from
+    }
+
+    invariant every i in 1..runs.size { runs[i - 1].until == runs[i].from }
+    invariant every done in runs { from <= done.from < done.until <= until and @is_level(done) }
+
     if step.from >= until { break }
     runs.push(Run { ..run, until: step.from })
     run = Run { face: step.face, from: step.from, until }

@@ -1,16 +1,20 @@
 // The exact interest that a holding earns. It depends only on what's held on each day, and not on
 // when the trades were booked.
+part proofs/interest
+
 import time { Date }
 import ./accrual { Accrual, Residue, daily_parts, parts_per_cent }
 import ./bonds { Day, Period, Terms }
-import ./holdings { Holdings }
-import ./money { Money }
+import ./holdings { Holdings, Run }
+import ./money { Amount, Money }
 
 // The first day of the calendar.
 pub const first_day = -719_528
 
 // One day's interest, in parts.
 spec fn earned_on(terms: Terms, held: Holdings, day: Int) -> Int {
+  opaque
+
   claim result >= 0
 
   number = Day.of(day) else return 0
@@ -20,6 +24,7 @@ spec fn earned_on(terms: Terms, held: Holdings, day: Int) -> Int {
 
 // The interest for all the days before this one, in parts.
 pub spec fn earned_before(terms: Terms, held: Holdings, day: Int) -> Int {
+  decreases max(day - first_day, 0)
   claim result >= 0
 
   if day <= first_day { return 0 }
@@ -60,9 +65,15 @@ pub fn accrue_period(
     - earned_before(terms, held, period.start)
   claim result.0.units * parts_per_cent + result.1 == brought_forward + earned
 
-  until = min(period.end(), last + 1)
+  proof bonds.period_is_in_term(terms, period)
+  runs = held.runs(period.start, min(period.end(), last + 1))
   var coupon_days = 0
-  for run in held.runs(period.start, until) {
+  for at, run in runs {
+    invariant coupon_days * (parts_per_cent / period.days)
+      == earned_before(terms, held, if at == 0 { period.start } else { runs[at - 1].until })
+        - earned_before(terms, held, period.start)
+
+    proof level_days_earn_alike(terms, held, period, run.face, run.from, run.until)
     coupon_days += terms.coupon(run.face).units * (run.until - run.from)
   }
 

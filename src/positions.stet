@@ -1,4 +1,6 @@
 // A position in one bond: what's held, and the interest that it has accrued.
+part proofs/positions
+
 import time { Date }
 import ./accrual { Accrual, Posting, Residue, daily_parts, parts_per_cent, split_day }
 import ./bonds { Day, Period, Terms }
@@ -51,6 +53,7 @@ pub spec fn Position.total(self, period: Period) -> Money { @accruals.get(period
 
 // Each period's total, and the residue, are just what the holdings have earned before this day.
 pub spec fn Position.is_accrued_before(self, open: Int) -> Bool {
+  opaque
   @residue == earned_before(@terms, @holdings, open) % parts_per_cent and every period: Period {
     if @terms.has_period(period) {
       is_accrued(@accruals.get(period), @terms, @holdings, period, open)
@@ -83,6 +86,7 @@ pub fn Position.trade(edit self, settles: Date, change: Change) {
 
   if @terms.period_on(settles) is none { fail OutsideTerm {} }
   @holdings.change_from(settles.day_number(), change)
+  proof interest.same_holding_earns_the_same(@terms, old @holdings, @holdings, settles.day_number())
 }
 
 // All that a trade leaves alone. Only one that's late may move the totals or the residue.
@@ -95,12 +99,14 @@ pub spec fn Position.has_postings_of(self, before: Position, is_late: Bool) -> B
         and @last_posted == before.last_posted))
 }
 
+spec fn corrected_cents(corrections: [Correction], period: Period) -> Int {
+  corrections.sum(made => if made.period == period { made.amount.units } else { 0 })
+}
+
 // These are the corrections, and the only ones, that took the position on from `before`.
 pub spec fn Position.is_corrected_by(self, before: Position, corrections: [Correction]) -> Bool {
   every period: Period {
-    @total(period).units
-      == before.total(period).units
-        + corrections.sum(made => if made.period == period { made.amount.units } else { 0 })
+    @total(period).units == before.total(period).units + corrected_cents(corrections, period)
   }
 }
 
@@ -135,12 +141,44 @@ pub fn Position.trade_late(
   }
 
   first = @terms.period_on(settles) else fail OutsideTerm {}
+  proof idle_days_need_no_posting(self, last + 1)
   var carried = @residue_before(first, last)
   @holdings.change_from(settles.day_number(), change)
+  proof interest.same_holding_earns_the_same(@terms, old @holdings, @holdings, first.start)
+  proof bonds.periods_are_apart(@terms, first)
 
+  spec var reached: Int = first.start
   var corrections = List<Correction>(), next: Period? = first
   while next is some(period) {
+    invariant @terms.is_next_period(next, reached, last)
+    invariant carried == earned_before(@terms, @holdings, min(reached, last + 1)) % parts_per_cent
+    invariant every other: Period {
+      if @terms.has_period(other) {
+        if other.start < reached {
+          is_accrued(@accruals.get(other), @terms, @holdings, other, last + 1)
+        } else {
+          @accruals.get(other) == (old @accruals).get(other)
+        }
+      }
+    }
+
+    invariant every other: Period {
+      (@accruals.get(other)?.total else 0).units
+        == ((old @accruals).get(other)?.total else 0).units + corrected_cents(corrections, other)
+    }
+
+    invariant are_well_made(corrections, @terms, last)
+    invariant every made in corrections { made.period.end() <= reached }
+
+    proof bonds.periods_are_apart(@terms, period)
     (total, residue) = accrue_period(@terms, @holdings, period, last, carried)
+    prove is_accrued(
+      Accrual { brought_forward: carried, total },
+      @terms,
+      @holdings,
+      period,
+      last + 1,
+    )
     amount = total - (@accruals.get(period)?.total else 0)
     if amount != 0 {
       corrections.push(Correction { made_after: last, period, amount })
@@ -149,6 +187,14 @@ pub fn Position.trade_late(
     @accruals[period] = Accrual { brought_forward: carried, total }
     carried = residue
     next = @terms.period_after(period, last)
+    spec reached = period.end()
+  }
+
+  proof interest.idle_days_earn_nothing(@terms, @holdings, min(reached, last + 1), last + 1)
+  prove every other: Period {
+    if @terms.has_period(other) and other.start >= reached { other.start > last }
+  } by {
+    bonds.period_is_in_term(@terms, other)
   }
 
   @residue = carried
@@ -163,12 +209,20 @@ fn Position.residue_before(self, first: Period, last: Day) -> Residue {
 
   claim result == earned_before(@terms, @holdings, first.start) % parts_per_cent
 
+  spec var reached: Int = first.start
   var next: Period? = first
   while next is some(period) {
+    invariant @terms.is_next_period(next, reached, last)
+    invariant earned_before(@terms, @holdings, min(reached, last + 1))
+      == earned_before(@terms, @holdings, first.start)
+
+    prove is_accrued(@accruals.get(period), @terms, @holdings, period, last + 1)
     if @accruals.get(period) is some(accrual) { return accrual.brought_forward }
     next = @terms.period_after(period, last)
+    spec reached = period.end()
   }
 
+  proof interest.idle_days_earn_nothing(@terms, @holdings, min(reached, last + 1), last + 1)
   @residue
 }
 
@@ -242,6 +296,12 @@ pub fn Position.accrue(edit self, day: Day) -> Posting? {
       else panic("every day from a trade to maturity is in a period")
   }
 
+  proof idle_days_need_no_posting(self, day)
+  proof bonds.periods_are_apart(@terms, period)
+  proof interest.level_days_earn_alike(@terms, @holdings, period, face, day, day + 1)
+  proof interest.earnings_are_bounded(@terms, @holdings, period.start, day)
+  prove is_accrued(@accruals.get(period), @terms, @holdings, period, day)
+
   (amount, residue) = split_day(@terms.coupon(face), period.days, @residue)
   posting = Posting { face, amount, residue }
   edit accrual = @accruals.get_or_insert(period, Accrual { brought_forward: @residue, total: 0 })
@@ -249,5 +309,6 @@ pub fn Position.accrue(edit self, day: Day) -> Posting? {
   @residue = residue
   @latest = LatestPosting { day, period, posting }
   @last_posted = day
+  prove is_accrued(@accruals.get(period), @terms, @holdings, period, day + 1)
   posting
 }

@@ -35,3 +35,29 @@ proof fn period_length(terms: Terms, start: Date, end: Date) {
     cases start.month
   }
 }
+
+// A period is over by maturity, so all of its days are in the bond's term.
+pub proof fn period_is_in_term(terms: Terms, period: Period) {
+  require terms.has_period(period)
+
+  claim period.end() <= terms.matures.day_number()
+  claim every day: Day {
+    if period.has(day) { terms.is_in_term(day) }
+  }
+
+  if Day.of(period.end()) is some(end) {
+    prove terms.pays_on(Date.from_day_number(end))
+    time.epoch_day_is_monotonic(terms.matures, Date.from_day_number(end))
+  }
+}
+
+// Each of the bond's other periods is wholly before this one, or wholly after it.
+pub proof fn periods_are_apart(terms: Terms, period: Period) {
+  require terms.has_period(period)
+
+  claim every other: Period {
+    if terms.has_period(other) {
+      other == period or other.end() <= period.start or period.end() <= other.start
+    }
+  }
+}
