@@ -323,6 +323,13 @@ pub fn Book.first_settlement(self) -> Day? {
     @trades.is_empty()
   }
 
+  // Nothing is held before it.
+  claim every _, position in @positions {
+    every day: Day {
+      if position.holdings.face_on(day) > 0 { result is some(first) and first <= day }
+    }
+  }
+
   @trades.map((_, trade) => trade.settles.day_number()).min()
 }
 
@@ -405,8 +412,8 @@ pub fn Book.accrue_next_day(edit self) -> DayPostings {
   DayPostings { date: Date.from_day_number(day), postings }
 }
 
-// The rule that the book exists for, whatever bonds, trades and days came before: once the last day
-// of a coupon period is accrued, the total of a position that was the same on each day of it is
+// The rule that the book exists for, whatever came before: once the last day of a coupon period is
+// accrued, the postings and corrections of a position that was the same on each day of it add up to
 // the coupon.
 pub proof fn a_period_adds_up_to_its_coupon(book: Book, name: Name, period: Period, face: Amount) {
   require book.positions.has(name)
@@ -433,4 +440,33 @@ pub proof fn a_period_adds_up_to_its_coupon(book: Book, name: Name, period: Peri
       period.end(),
     )
   }
+}
+
+// Only the standing trades matter, and not when they were booked or what was cancelled. So one of
+// these books may be the one in which just those trades were booked, all on time.
+pub proof fn lateness_makes_no_difference(book: Book, other: Book, name: Name, period: Period) {
+  require book.trades == other.trades
+  require book.accrued_through == other.accrued_through
+  require book.positions.has(name), other.positions.has(name)
+
+  spec position = book.positions[name]
+  spec twin = other.positions[name]
+
+  require position.terms == twin.terms, position.terms.has_period(period)
+
+  claim position.total(period) == twin.total(period) and position.residue == twin.residue
+
+  permutation_of_equal_maps(book.trades, other.trades)
+  prove every day: Day { position.holdings.face_on(day) == twin.holdings.face_on(day) } by {
+    permutation_sum(
+      book.trades.values(),
+      other.trades.values(),
+      trade => trade.cents_settled(name, day),
+    )
+  }
+
+  spec open = if book.accrued_through is some(last) { last + 1 } else { interest.first_day }
+  positions.idle_days_need_no_posting(position, open)
+  positions.idle_days_need_no_posting(twin, open)
+  interest.same_holding_earns_the_same(position.terms, position.holdings, twin.holdings, open)
 }
