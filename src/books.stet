@@ -430,7 +430,6 @@ pub proof fn a_period_adds_up_to_its_coupon(book: Book, name: Name, period: Peri
 
   if book.accrued_through is some(last) {
     positions.idle_days_need_no_posting(position, last + 1)
-    bonds.period_is_in_term(position.terms, period)
     interest.level_days_earn_alike(
       position.terms,
       position.holdings,
@@ -457,13 +456,6 @@ pub proof fn lateness_makes_no_difference(book: Book, other: Book, name: Name, p
   claim position.total(period) == twin.total(period) and position.residue == twin.residue
 
   permutation_of_equal_maps(book.trades, other.trades)
-  prove every day: Day { position.holdings.face_on(day) == twin.holdings.face_on(day) } by {
-    permutation_sum(
-      book.trades.values(),
-      other.trades.values(),
-      trade => trade.cents_settled(name, day),
-    )
-  }
 
   spec open = if book.accrued_through is some(last) { last + 1 } else { interest.first_day }
   positions.idle_days_need_no_posting(position, open)

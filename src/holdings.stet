@@ -49,7 +49,6 @@ pub fn Holdings.runs(self, from: Day, until: Day) -> List<Run> {
       runs[0].from == from and runs[runs.size - 1].until == run.from
     }
 
-    invariant every i in 1..runs.size { runs[i - 1].until == runs[i].from }
     invariant every done in runs { from <= done.from < done.until <= until and @is_level(done) }
 
     if step.from >= until { break }

@@ -5,7 +5,7 @@ part proofs/interest
 import time { Date }
 import ./accrual { Accrual, Residue, daily_parts, parts_per_cent }
 import ./bonds { Day, Period, Terms }
-import ./holdings { Holdings, Run }
+import ./holdings { Holdings }
 import ./money { Amount, Money }
 
 // The first day of the calendar.
@@ -65,7 +65,6 @@ pub fn accrue_period(
     - earned_before(terms, held, period.start)
   claim result.0.units * parts_per_cent + result.1 == brought_forward + earned
 
-  proof bonds.period_is_in_term(terms, period)
   runs = held.runs(period.start, min(period.end(), last + 1))
   var coupon_days = 0
   for at, run in runs {

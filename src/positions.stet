@@ -24,6 +24,7 @@ pub type Position {
   // The last day that a posting or a late trade has accounted for.
   pub readonly last_posted: Day?,
 }
+  // However late its trades came, it has what booking them on time would have given.
   claim @is_accrued_before(@first_unposted())
 
   claim if @latest is some(latest) {
@@ -150,6 +151,7 @@ pub fn Position.trade_late(
   spec var reached: Int = first.start
   var corrections = List<Correction>(), next: Period? = first
   while next is some(period) {
+    // The periods before `reached` are right for the new holdings, and the rest are untouched.
     invariant @terms.is_next_period(next, reached, last)
     invariant carried == earned_before(@terms, @holdings, min(reached, last + 1)) % parts_per_cent
     invariant every other: Period {
@@ -162,6 +164,7 @@ pub fn Position.trade_late(
       }
     }
 
+    // Each total has moved by just its correction.
     invariant every other: Period {
       (@accruals.get(other)?.total else 0).units
         == ((old @accruals).get(other)?.total else 0).units + corrected_cents(corrections, other)
@@ -172,24 +175,21 @@ pub fn Position.trade_late(
 
     proof bonds.periods_are_apart(@terms, period)
     (total, residue) = accrue_period(@terms, @holdings, period, last, carried)
-    prove is_accrued(
-      Accrual { brought_forward: carried, total },
-      @terms,
-      @holdings,
-      period,
-      last + 1,
-    )
+    accrual = Accrual { brought_forward: carried, total }
+    prove is_accrued(accrual, @terms, @holdings, period, last + 1)
+
     amount = total - (@accruals.get(period)?.total else 0)
     if amount != 0 {
       corrections.push(Correction { made_after: last, period, amount })
     }
 
-    @accruals[period] = Accrual { brought_forward: carried, total }
+    @accruals[period] = accrual
     carried = residue
     next = @terms.period_after(period, last)
     spec reached = period.end()
   }
 
+  // If the loop stopped at maturity, there's no later period, and nothing more has been earned.
   proof interest.idle_days_earn_nothing(@terms, @holdings, min(reached, last + 1), last + 1)
   prove every other: Period {
     if @terms.has_period(other) and other.start >= reached { other.start > last }
@@ -300,7 +300,6 @@ pub fn Position.accrue(edit self, day: Day) -> Posting? {
   proof bonds.periods_are_apart(@terms, period)
   proof interest.level_days_earn_alike(@terms, @holdings, period, face, day, day + 1)
   proof interest.earnings_are_bounded(@terms, @holdings, period.start, day)
-  prove is_accrued(@accruals.get(period), @terms, @holdings, period, day)
 
   (amount, residue) = split_day(@terms.coupon(face), period.days, @residue)
   posting = Posting { face, amount, residue }

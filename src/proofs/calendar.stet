@@ -44,11 +44,6 @@ pub proof fn period_is_in_term(terms: Terms, period: Period) {
   claim every day: Day {
     if period.has(day) { terms.is_in_term(day) }
   }
-
-  if Day.of(period.end()) is some(end) {
-    prove terms.pays_on(Date.from_day_number(end))
-    time.epoch_day_is_monotonic(terms.matures, Date.from_day_number(end))
-  }
 }
 
 // Each of the bond's other periods is wholly before this one, or wholly after it.

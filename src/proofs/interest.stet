@@ -9,9 +9,7 @@ proof fn one_day_earns(terms: Terms, held: Holdings, period: Period, day: Day) {
 
   claim earned_on(terms, held, day) == daily_parts(terms.coupon(held.face_on(day)), period.days)
 
-  bonds.period_is_in_term(terms, period)
   bonds.periods_are_apart(terms, period)
-  prove terms.period_on(Date.from_day_number(day)) == period
 }
 
 // Days in one period with the same face amount each earn the same.
@@ -34,7 +32,6 @@ pub proof fn level_days_earn_alike(
     == earned_before(terms, held, from)
       + (until - from) * daily_parts(terms.coupon(face), period.days)
 
-  bonds.period_is_in_term(terms, period)
   if from < until {
     level_days_earn_alike(terms, held, period, face, from, until - 1)
     one_day_earns(terms, held, period, until - 1)
@@ -54,10 +51,7 @@ pub proof fn idle_days_earn_nothing(terms: Terms, held: Holdings, from: Int, unt
     earned_before(terms, held, day) == earned_before(terms, held, from)
   }
 
-  if from < until {
-    idle_days_earn_nothing(terms, held, from, until - 1)
-    prove earned_on(terms, held, until - 1) == 0
-  }
+  if from < until { idle_days_earn_nothing(terms, held, from, until - 1) }
 }
 
 // What's earned before a day doesn't depend on what's held from then on.
@@ -74,12 +68,10 @@ pub proof fn same_holding_earns_the_same(terms: Terms, one: Holdings, other: Hol
     }
   }
 
-  if until > first_day {
-    same_holding_earns_the_same(terms, one, other, until - 1)
-    prove earned_on(terms, one, until - 1) == earned_on(terms, other, until - 1)
-  }
+  if until > first_day { same_holding_earns_the_same(terms, one, other, until - 1) }
 }
 
+// This keeps a period's total from overflowing.
 pub proof fn earnings_are_bounded(terms: Terms, held: Holdings, from: Int, until: Int) {
   require from <= until
   decreases until - from
@@ -88,8 +80,5 @@ pub proof fn earnings_are_bounded(terms: Terms, held: Holdings, from: Int, until
     <= earned_before(terms, held, until) - earned_before(terms, held, from)
     <= (until - from) * most_in_a_day()
 
-  if from < until {
-    earnings_are_bounded(terms, held, from, until - 1)
-    prove earned_on(terms, held, until - 1) <= most_in_a_day()
-  }
+  if from < until { earnings_are_bounded(terms, held, from, until - 1) }
 }
