@@ -1,20 +1,21 @@
 # Notes
 
 ## Open questions
-- **Should a repeat print its corrections again?** If a late trade or a cancellation is saved but its output is lost, running it again only says that it's already done. `postings` shows the corrections.
-- **How is a correction dated once 9999-12-31, the calendar's last day, has been accrued?** As 10000-01-01, which no option can name.
+- **Is this how you want days that were accrued at a wrong rate put right?** The ticket doesn't say. Rules 1 and 9 leave only corrections, so `rate` posts them as a late trade does, and prints them after its own line, as `correction 2025-02-03 for rate 4.25%, period from 2025-01-01: -14.52`. It takes no `--late`.
 
 ## Rules that must always hold
 1. If I hold the same face amount for a whole coupon period, its daily postings and its corrections add up to exactly the coupon on that amount.
 2. The residue that's carried is never negative and is always below one cent, and none of it is lost.
 3. No position is accrued twice for the same day, and no day is skipped, even if I repeat the run after a crash. A day that has been accrued never reopens.
 4. Replaying the journal gives back every posting and correction to the cent, even if an earlier version wrote it.
-5. What the command told me it had booked, cancelled or posted is still there after a crash.
+5. What the command told me it had booked, cancelled, fixed or posted is still there after a crash.
 6. A trade that I send again isn't booked twice, even if it has been cancelled since.
 7. I can't sell more than I hold, or cancel a purchase that a sale needs.
-8. After any late trades and cancellations, each period's postings and corrections together, and the carried residue, are exactly what booking the standing trades on time would have given.
+8. After any late trades, cancellations and rate fixes, each period's postings and corrections together, and the carried residue, are exactly what booking the standing trades on time would have given, had the bond always had its present rate.
 9. No posting or correction ever changes, nor does the total for a range of accrued dates.
-10. No correction is lost or made twice. A crash leaves a late trade or a cancellation with all its corrections, or neither.
+10. No correction is lost or made twice. A crash leaves a late trade, a cancellation or a rate fix with all its corrections, or neither.
+11. Fixing a rate changes no trade and no holding, and nothing about any other bond.
+12. Running the same `rate` command again changes nothing more.
 
 ## Other rules
 Replay works every posting out again. So a change to the day count, the rounding, the coupon dates or the residue could only apply to new bonds, or existing books would no longer open.
@@ -31,19 +32,22 @@ Replay works every posting out again. So a change to the day count, the rounding
 ### Bonds and trades
 - There's one position for each bond, and one currency.
 - A bond has no issue date, so its first period is a regular one, and a purchase may settle in any year before maturity.
-- A bond's terms can't be changed. If they were wrong, add the bond again under another name.
+- A bond has one rate for its whole life. `rate` replaces it with the one that it should have had all along, any number of times, even after maturity or back to an earlier one. `bond` and the heading of `postings` then know only the new rate.
+- How often a bond pays, and when it matures, can't be changed. If they were wrong, add the bond again under another name.
 - Trades may be booked in any order. A sale is refused if it would leave too little for a later sale that's already booked.
 - A trade is late if it settles on or before the last accrued day, even before accrual began. Booking or cancelling it then needs `--late`, and every other check still applies. On an open day the option makes no difference, and no repeat needs it.
 - Cancelling takes a trade out of the holdings, as if it had never been booked. It's refused if it would leave any day's holding below zero or above one trillion.
 - A cancelled reference stays taken. Cancelling it again, or sending the same trade again, says that it's already cancelled and changes nothing.
 - A reference that's sent again with other details is refused.
 - Names and references are ASCII with no spaces, and capitals matter.
-- A position is at most one trillion, and a rate is from 0 to 100% with up to six decimal places, so that totals fit in 64 bits.
+- A position is at most one trillion, and a rate is from 0 to 100% with up to six decimal places, so that totals fit in 64 bits. A rate is shown with no trailing zeros.
 
 ### Corrections
-- A late trade or cancellation posts one correction for each of that bond's periods whose total is now wrong, oldest first. It's what the period's daily postings would total through the last accrued day, had just the standing trades been booked on time, less what the period has so far. A correction of zero isn't posted.
+- A late trade, a cancellation or a rate fix posts one correction for each of that bond's periods whose total is now wrong, oldest first. It's what the period's daily postings would total through the last accrued day, had just the standing trades been booked on time and at the bond's present rate, less what the period has so far. A correction of zero isn't posted.
 - The residue becomes what it would have been too, so a later period may need a cent.
-- A correction is dated the day after the last accrued day, even if the bond has matured. `accrue` prints only daily postings.
+- A correction is dated the day after the last accrued day, even if the bond has matured. Once 9999-12-31, the calendar's last day, has been accrued, that's 10000-01-01, which no option can name.
+- A correction names its trade's reference, or the rate that its fix gave the bond, as `for rate 4.25%`. No reference has a space, so the two can't be confused.
+- A repeat doesn't print its corrections again, even if the first run's output was lost. `accrue` prints only daily postings.
 - Thousands of late trades mustn't make a book slow to open.
 
 ### Reports and files
