@@ -143,63 +143,99 @@ pub fn Position.trade_late(
 
   first = @terms.period_on(settles) else fail OutsideTerm {}
   proof idle_days_need_no_posting(self, last + 1)
-  var carried = @residue_before(first, last)
+  brought_forward = @residue_before(first, last)
   @holdings.change_from(settles.day_number(), change)
   proof interest.same_holding_earns_the_same(@terms, old @holdings, @holdings, first.start)
   proof bonds.periods_are_apart(@terms, first)
 
+  (corrections, residue) =
+    correct_periods(edit @accruals, @terms, @holdings, first, last, brought_forward)
+  @residue = residue
+  @last_posted = last
+  corrections
+}
+
+// Works out each period again, from the `first` through the `last` accrued day. It returns the
+// corrections, and the residue that's left.
+fn correct_periods(
+  edit accruals: Map<Period, Accrual>,
+  terms: Terms,
+  held: Holdings,
+  first: Period,
+  last: Day,
+  brought_forward: Residue,
+) -> (List<Correction>, Residue) {
+  proved require terms.has_period(first) and first.start <= last
+  proved require brought_forward == earned_before(terms, held, first.start) % parts_per_cent
+  proved require every other: Period {
+    if terms.has_period(other) and (other.start < first.start or other.start > last) {
+      is_accrued(accruals.get(other), terms, held, other, last + 1)
+    }
+  }
+
+  claim result.1 == earned_before(terms, held, last + 1) % parts_per_cent
+  claim every other: Period {
+    if terms.has_period(other) {
+      is_accrued(accruals.get(other), terms, held, other, last + 1)
+    }
+  }
+
+  claim are_well_made(result.0, terms, last)
+  claim every other: Period {
+    (accruals.get(other)?.total else 0).units
+      == ((old accruals).get(other)?.total else 0).units + corrected_cents(result.0, other)
+  }
+
   spec var reached: Int = first.start
-  var corrections = List<Correction>(), next: Period? = first
+  var corrections = List<Correction>(), carried = brought_forward, next: Period? = first
   while next is some(period) {
-    // The periods before `reached` are right for the new holdings, and the rest are untouched.
-    invariant @terms.is_next_period(next, reached, last)
-    invariant carried == earned_before(@terms, @holdings, min(reached, last + 1)) % parts_per_cent
+    // The periods before `reached` are right, and the rest are untouched.
+    invariant terms.is_next_period(next, reached, last)
+    invariant carried == earned_before(terms, held, min(reached, last + 1)) % parts_per_cent
     invariant every other: Period {
-      if @terms.has_period(other) {
+      if terms.has_period(other) {
         if other.start < reached {
-          is_accrued(@accruals.get(other), @terms, @holdings, other, last + 1)
+          is_accrued(accruals.get(other), terms, held, other, last + 1)
         } else {
-          @accruals.get(other) == (old @accruals).get(other)
+          accruals.get(other) == (old accruals).get(other)
         }
       }
     }
 
     // Each total has moved by just its correction.
     invariant every other: Period {
-      (@accruals.get(other)?.total else 0).units
-        == ((old @accruals).get(other)?.total else 0).units + corrected_cents(corrections, other)
+      (accruals.get(other)?.total else 0).units
+        == ((old accruals).get(other)?.total else 0).units + corrected_cents(corrections, other)
     }
 
-    invariant are_well_made(corrections, @terms, last)
+    invariant are_well_made(corrections, terms, last)
     invariant every made in corrections { made.period.end() <= reached }
 
-    proof bonds.periods_are_apart(@terms, period)
-    (total, residue) = accrue_period(@terms, @holdings, period, last, carried)
+    proof bonds.periods_are_apart(terms, period)
+    (total, residue) = accrue_period(terms, held, period, last, carried)
     accrual = Accrual { brought_forward: carried, total }
-    prove is_accrued(accrual, @terms, @holdings, period, last + 1)
+    prove is_accrued(accrual, terms, held, period, last + 1)
 
-    amount = total - (@accruals.get(period)?.total else 0)
+    amount = total - (accruals.get(period)?.total else 0)
     if amount != 0 {
       corrections.push(Correction { made_after: last, period, amount })
     }
 
-    @accruals[period] = accrual
+    accruals[period] = accrual
     carried = residue
-    next = @terms.period_after(period, last)
+    next = terms.period_after(period, last)
     spec reached = period.end()
   }
 
   // If the loop stopped at maturity, there's no later period, and nothing more has been earned.
-  proof interest.idle_days_earn_nothing(@terms, @holdings, min(reached, last + 1), last + 1)
+  proof interest.idle_days_earn_nothing(terms, held, min(reached, last + 1), last + 1)
   prove every other: Period {
-    if @terms.has_period(other) and other.start >= reached { other.start > last }
+    if terms.has_period(other) and other.start >= reached { other.start > last }
   } by {
-    bonds.period_is_in_term(@terms, other)
+    bonds.period_is_in_term(terms, other)
   }
 
-  @residue = carried
-  @last_posted = last
-  corrections
+  (corrections, carried)
 }
 
 // The residue as a period began. It passes unchanged through those that have no accrual.
