@@ -181,11 +181,7 @@ fn change_holding(
   change: Change,
   accrued_through: Day?,
 ) -> List<Correction>? {
-  proved require if accrued_through is some(last) {
-    position.is_unposted_from(last + 1) and position.is_posted_before(last + 1)
-  } else {
-    position.last_posted is none
-  }
+  proved require position.is_up_to_date(accrued_through)
 
   {
     if accrued_through is some(last) and settles.day_number() <= last {

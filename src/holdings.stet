@@ -22,6 +22,9 @@ pub fn Holdings.face_on(self, day: Day) -> Amount {
   if begun == 0 { 0 } else { @steps[begun - 1].face }
 }
 
+// The first day on which something is held.
+pub fn Holdings.first_held(self) -> Day? { @steps.first_where(step => step.face > 0)?.from }
+
 // Some days in a row with the same face amount. They end before `until`.
 pub data Run { face: Amount, from: Day, until: Int }
 

@@ -6,7 +6,7 @@ import ./accrual { Accrual, Posting, Residue, daily_parts, parts_per_cent, split
 import ./bonds { Day, Period, Terms }
 import ./holdings { Change, Holdings }
 import ./interest { accrue_period, earned_before, first_day, is_accrued }
-import ./money { Amount, Money }
+import ./money { Amount, Money, Rate }
 
 // What's added to a period's total to put it right. It's made once the day `made_after` has been
 // accrued, and is dated the day after that.
@@ -21,10 +21,11 @@ pub type Position {
   pub readonly residue: Residue,
   // Earlier postings are only in the journal.
   pub readonly latest: LatestPosting?,
-  // The last day that a posting or a late trade has accounted for.
+  // The last day that a posting, a late trade or a rate fix has accounted for.
   pub readonly last_posted: Day?,
 }
-  // However late its trades came, it has what booking them on time would have given.
+  // However late its trades came or its rate was fixed, it has what booking them on time, at that
+  // rate, would have given.
   claim @is_accrued_before(@first_unposted())
 
   claim if @latest is some(latest) {
@@ -155,6 +156,39 @@ pub fn Position.trade_late(
   corrections
 }
 
+// Gives the bond the rate that it should have had all along, and corrects the days that have been
+// accrued.
+pub fn Position.fix_rate(edit self, rate: Rate, accrued_through: Day?) -> List<Correction> {
+  proved require @is_up_to_date(accrued_through)
+
+  claim @is_up_to_date(accrued_through)
+  claim @terms == Terms { ..old @terms, rate }
+  claim identical(@holdings, old @holdings) and @latest == old @latest
+  claim @is_corrected_by(old self, result)
+  claim if accrued_through is some(last) {
+    are_well_made(result, @terms, last)
+  } else {
+    result.is_empty()
+  }
+
+  first_held = @first_period_held()
+  @terms.rate = rate
+  last = accrued_through else return []
+  first = first_held else return []
+  if first.start > last { return [] }
+
+  (corrections, residue) =
+    correct_periods(edit @accruals, @terms, @holdings, first, last, brought_forward: 0)
+  @residue = residue
+  @last_posted = last
+  corrections
+}
+
+// Nothing is earned before this period, at any rate.
+fn Position.first_period_held(self) -> Period? {
+  @terms.period_on(Date.from_day_number(try @holdings.first_held()))
+}
+
 // Works out each period again, from the `first` through the `last` accrued day. It returns the
 // corrections, and the residue that's left.
 fn correct_periods(
@@ -271,6 +305,12 @@ pub spec fn Position.is_posted_before(self, day: Int) -> Bool {
   every earlier: Day {
     if earlier < day and @is_unposted_from(earlier) { @face_on(earlier) == 0 }
   }
+}
+
+// It has been posted for each of the book's accrued days, and for no other.
+pub spec fn Position.is_up_to_date(self, accrued_through: Day?) -> Bool {
+  last = accrued_through else return @last_posted is none
+  @is_unposted_from(last + 1) and @is_posted_before(last + 1)
 }
 
 pub spec fn Position.posting_on(self, day: Day) -> Posting? {

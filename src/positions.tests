@@ -43,11 +43,14 @@ test "nothing is earned or traded from maturity on" {
   expect position.accrue(date("2026-05-15").day_number()) is none
 }
 
-// Makes a late change, and gives each correction's period and cents.
-fn Position.corrected(edit self, settles: Str, change: Change, last: Str) -> List<Text> {
-  corrections = @trade_late(date(settles), change, date(last).day_number())
+// Each correction's period and cents.
+fn described(corrections: [Correction], last: Str) -> List<Text> {
   expect corrections.all(made => made.made_after == date(last).day_number())
   corrections.map(made => "{Date.from_day_number(made.period.start)} {made.amount.units}")
+}
+
+fn Position.corrected(edit self, settles: Str, change: Change, last: Str) -> List<Text> {
+  described(@trade_late(date(settles), change, date(last).day_number()), last)
 }
 
 test "a late trade corrects each period from its own on, as far as it has been accrued" {
@@ -95,4 +98,52 @@ test "a late trade that's refused changes nothing" {
   expect position.corrected("2026-04-14", -1, "2026-05-20") fails :oversold
   expect position.corrected("2026-05-15", 1, "2026-05-20") fails OutsideTerm {}
   expect position == before
+}
+
+fn Position.fixed(edit self, rate: Rate, last: Str) -> List<Text> {
+  described(@fix_rate(rate, date(last).day_number()), last)
+}
+
+test "a rate fix corrects every period that has been accrued, and the residue" {
+  var position = monthly_position()
+  position.trade(date("2026-02-14"), 1000)
+  expect position.accrued_cents("2026-02-14", "2026-04-17") == 32 + 1000 + 1000 + 100
+
+  // One day of 31 now earns 16 and 4/31 cents.
+  expect position.fixed(6, "2026-04-17")
+    == ["2026-01-15 -16", "2026-02-15 -500", "2026-03-15 -500", "2026-04-15 -50"]
+  expect position.residue == parts_per_cent / 31 * 4
+  expect position.accrued_cents("2026-04-18", "2026-05-14") == 450
+}
+
+test "a rate fix reaches back past a sell-out and maturity, and can be undone" {
+  var position = monthly_position()
+  position.trade(date("2026-01-20"), 1000)
+  position.trade(date("2026-01-23"), -1000)
+  position.trade(date("2026-04-15"), 1000)
+  expect position.accrued_cents("2026-01-20", "2026-06-30") == 96 + 1000
+
+  expect position.fixed(0, "2026-06-30") == ["2026-01-15 -96", "2026-04-15 -1000"]
+  expect position.residue == 0
+  expect position.fixed(12, "2026-06-30") == ["2026-01-15 96", "2026-04-15 1000"]
+  expect position.residue == parts_per_cent / 31 * 24
+}
+
+test "a rate fix that needs no correction may still move the residue" {
+  var position = monthly_position()
+  position.trade(date("2026-04-15"), 1000)
+  expect position.accrued_cents("2026-04-15", "2026-04-15") == 33
+  expect position.fixed(12.012, "2026-04-15").is_empty()
+  expect position.residue == parts_per_cent / 30 * 11
+}
+
+test "a rate fix corrects nothing until something has been earned" {
+  var position = monthly_position()
+  expect position.fix_rate(1, none).is_empty()
+  expect position.fixed(2, "2026-04-14").is_empty()
+
+  position.trade(date("2026-04-20"), 3000)
+  expect position.fixed(3, "2026-04-14").is_empty()
+  expect position.fixed(6, "2026-04-19").is_empty()
+  expect position.accrued_cents("2026-04-20", "2026-04-20") == 50
 }
