@@ -4,7 +4,7 @@ import ./accrual { Posting }
 import ./bonds { Day, Period, Terms }
 import ./holdings { Change, OutOfRange }
 import ./interest
-import ./money { Amount }
+import ./money { Amount, Rate }
 import ./positions { Correction, OutsideTerm, Position, are_well_made }
 
 // A bond's name or a trade's reference.
@@ -29,6 +29,9 @@ spec fn Trade.cents_settled(self, bond: Name, day: Day) -> Int {
   if @bond != bond or day < @settles.day_number() { return 0 }
   if @side is :buy { @face.units } else { -@face.units }
 }
+
+// A bond's rate was `mistyped`, and should have been `rate` all along.
+pub data RateFix { bond: Name, mistyped: Rate, rate: Rate }
 
 // What one day's accrual posted. A bond that wasn't held that day has no posting.
 pub data DayPostings { date: Date, postings: List<(Name, Posting)> }
@@ -308,6 +311,44 @@ pub fn Book.cancel(
   _ = @trades.swap_remove(reference)
   @cancelled[reference] = trade
   (trade, corrections else [])
+}
+
+// Gives a bond the rate that it should have had all along, and returns the fix with its
+// corrections. It returns none if the bond already has that rate.
+pub fn Book.fix_rate(edit self, bond: Name, rate: Rate) -> (RateFix, List<Correction>)? {
+  // Only an unknown bond is refused. It then has the rate, so a repeat changes nothing more.
+  claim succeeds == (old self).positions.has(bond)
+  claim if succeeds {
+    (result is none) == ((old self).positions[bond].terms.rate == rate)
+  }
+
+  claim if fails or result is none { identical(self, old self) }
+
+  claim if succeeds and result is some((fix, corrections)) {
+    fix == RateFix { bond, mistyped: (old self).positions[bond].terms.rate, rate }
+      and if @accrued_through is none {
+        corrections.is_empty()
+      } else {
+        @has_corrected(old self, bond, corrections)
+      }
+  }
+
+  // Its other terms, its holdings and its latest posting stay as they were.
+  claim if (old self).positions.get(bond) is some(earlier) {
+    @positions.get(bond) is some(position)
+      and position.terms == Terms { ..earlier.terms, rate }
+      and identical(position.holdings, earlier.holdings)
+      and position.latest == earlier.latest
+  }
+
+  // So do the other bonds, every trade and the last accrued day.
+  claim @has_same_positions(old self, apart_from: bond)
+  claim identical(self, Book { ..old self, positions: @positions })
+
+  edit position = @positions.get(bond) else fail Refusal.unknown_bond
+  fix = RateFix { bond, mistyped: position.terms.rate, rate }
+  if fix.mistyped == rate { return none }
+  (fix, position.fix_rate(rate, @accrued_through))
 }
 
 // Accrual begins at the earliest trade that stands.

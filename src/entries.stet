@@ -2,17 +2,19 @@
 import bytes { Bytes }
 import time { Date }
 import ./bonds { Terms }
-import ./books { Book, DayPostings, Name, Trade }
+import ./books { Book, DayPostings, Name, RateFix, Trade }
+import ./money { Rate }
 import ./positions { Correction }
 
 // A day's postings are all in one entry, so a crash leaves either the whole day or none of it. So
-// are a late trade or a cancellation and its corrections.
+// are a late trade, a cancellation or a rate fix and its corrections.
 pub type Entry =
   | bond(Name, Terms)
   | trade(Trade)
   | day(DayPostings)
   | late_trade(Trade, List<Correction>)
   | cancellation(Trade, List<Correction>)
+  | rate_fix(RateFix, List<Correction>)
 
 pub Entry is Bytes { is_saved = true }
 
@@ -22,6 +24,7 @@ pub type Request =
   | add_bond(Name, Terms)
   | add_trade(Trade, may_be_late: Bool)
   | cancel(Name, may_be_late: Bool)
+  | fix_rate(Name, Rate)
   | accrue_through(Date)
 
 pub spec fn Request.is_done_in(self, book: Book) -> Bool {
@@ -29,6 +32,7 @@ pub spec fn Request.is_done_in(self, book: Book) -> Bool {
     :add_bond(name, terms) => book.positions.get(name)?.terms == terms
     :add_trade(trade, _) => book.find_trade(trade.reference) == trade
     :cancel(reference, _) => book.cancelled.has(reference)
+    :fix_rate(bond, rate) => book.positions.get(bond)?.terms.rate == rate
     :accrue_through(last) => book.has_reached(last)
   }
 }
@@ -42,11 +46,12 @@ pub spec fn Request.calls_for(self, entry: Entry) -> Bool {
       else => false
     }
     :cancel(reference, _) => entry is :cancellation(trade, _) and trade.reference == reference
+    :fix_rate(bond, rate) => entry is :rate_fix(fix, _) and fix.bond == bond and fix.rate == rate
     :accrue_through(last) => entry is :day(posted) and posted.date.day_number() <= last.day_number()
   }
 }
 
-// The corrections in a trade's entry are just the ones that took the book on from `before`.
+// The corrections in an entry are just the ones that took the book on from `before`.
 spec fn Entry.lists_corrections_of(self, book: Book, before: Book) -> Bool {
   match self {
     :bond(_, _) | :day(_) => true
@@ -54,6 +59,10 @@ spec fn Entry.lists_corrections_of(self, book: Book, before: Book) -> Bool {
     :late_trade(trade, corrections) | :cancellation(trade, corrections) => {
       if not book.is_closed(trade.settles.day_number()) { return corrections.is_empty() }
       book.has_corrected(before, trade.bond, corrections)
+    }
+    :rate_fix(fix, corrections) => {
+      if book.accrued_through is none { return corrections.is_empty() }
+      book.has_corrected(before, fix.bond, corrections)
     }
   }
 }
@@ -77,6 +86,7 @@ pub fn advance(edit book: Book, request: Request) -> Entry? {
     :add_bond(name, terms) => ((old book).positions.get(name)?.terms else terms) == terms
     :add_trade(trade, may_be_late) => (old book).accepts(trade, may_be_late)
     :cancel(reference, may_be_late) => (old book).can_cancel(reference, may_be_late)
+    :fix_rate(bond, _) => (old book).positions.has(bond)
     :accrue_through(_) => true
   }
 
@@ -90,6 +100,9 @@ pub fn advance(edit book: Book, request: Request) -> Entry? {
     :cancel(reference, may_be_late) => if book.cancel(reference, may_be_late)
         is some((trade, corrections)) {
       return :cancellation(trade, corrections)
+    }
+    :fix_rate(bond, rate) => if book.fix_rate(bond, rate) is some((fix, corrections)) {
+      return :rate_fix(fix, corrections)
     }
     :accrue_through(last) => if book.is_behind(last) { return :day(book.accrue_next_day()) }
   }
@@ -109,7 +122,7 @@ pub fn replay(edit book: Book, entry: Entry) -> Bool {
   // So is a day that has lost a posting, or gained one, or has one that differs.
   claim if entry is :day(posted) and result { posted.lists_postings_of(book) }
 
-  // So is a late trade or a cancellation whose corrections aren't the ones that put its bond right.
+  // So is a change whose corrections aren't the ones that put its bond right.
   claim if result { entry.lists_corrections_of(book, old book) }
 
   // And so is one with a day left out, or with any other change that's there twice or is refused.
@@ -122,6 +135,8 @@ pub fn replay(edit book: Book, entry: Entry) -> Bool {
         (old book).find_trade(trade.reference) is none and (old book).accepts(trade, true)
       :cancellation(trade, _) => (old book).trades.get(trade.reference) == trade
         and (old book).can_cancel(trade.reference, true)
+      :rate_fix(fix, _) =>
+        (old book).positions.get(fix.bond)?.terms.rate == fix.mistyped and fix.mistyped != fix.rate
       :day(posted) => posted.date.day_number() == (old book).next_day()
     }
   }
@@ -134,6 +149,9 @@ pub fn replay(edit book: Book, entry: Entry) -> Bool {
     :cancellation(trade, corrections) => book.cancel(trade.reference, may_be_late: true)
         is some((cancelled, made))
       and cancelled == trade
+      and made == corrections
+    :rate_fix(fix, corrections) => book.fix_rate(fix.bond, fix.rate) is some((fixed, made))
+      and fixed == fix
       and made == corrections
     :day(posted) => book.is_behind(posted.date) and book.accrue_next_day() == posted
   } catch _ {

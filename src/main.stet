@@ -13,7 +13,7 @@ import ./entries { Entry, Request }
 import ./journal
 import ./money { Rate }
 import ./positions { Correction }
-import ./statements { History, Span, correction_line, trade_line, trade_list }
+import ./statements { History, Span, cause_of, correction_line, percent, trade_line, trade_list }
 
 // Accrues interest on bond positions daily, in whole cents. Dates are written as 2026-05-15.
 data Options {
@@ -23,6 +23,7 @@ data Options {
 
 type Command =
   | bond(name: Name, BondOptions)                     // add a bond's terms
+  | rate(bond: Name, percent: Rate)                   // fix a mistyped rate, and post corrections
   | buy(bond: Name, face: TradedFace, TradeOptions)   // book a purchase
   | sell(bond: Name, face: TradedFace, TradeOptions)  // book a sale
   | cancel(ref: Name, CancelOptions)                  // take a trade out of the holdings
@@ -82,8 +83,14 @@ fn announce(entry: Entry) {
   print_line(match entry {
     :bond(name, _) => "added bond {name}"
     :trade(trade) => "booked {trade_line(trade)}"
-    :late_trade(trade, corrections) => with_corrections("booked", trade, corrections)
-    :cancellation(trade, corrections) => with_corrections("cancelled", trade, corrections)
+    :late_trade(trade, corrections) =>
+      with_corrections("booked {trade_line(trade)}", trade.reference, corrections)
+    :cancellation(trade, corrections) =>
+      with_corrections("cancelled {trade_line(trade)}", trade.reference, corrections)
+    :rate_fix(fix, corrections) => {
+      done = "{fix.bond} now pays {percent(fix.rate)}, not {percent(fix.mistyped)}"
+      with_corrections(done, cause_of(fix), corrections)
+    }
     :day(day) => {
       total = day.postings.sum(((_, posting)) => posting.amount)
       "accrued {day.date}: {total} on {day.postings.size.with_noun("position", "positions")}"
@@ -91,9 +98,9 @@ fn announce(entry: Entry) {
   })
 }
 
-fn with_corrections(done: Str, trade: Trade, corrections: [Correction]) -> Text {
-  var lines = "{done} {trade_line(trade)}"
-  for made in corrections { lines.add("\n{correction_line(trade.reference, made)}") }
+fn with_corrections(done: Str, cause: Str, corrections: [Correction]) -> Text {
+  var lines = "{done}"
+  for made in corrections { lines.add("\n{correction_line(cause, made)}") }
   lines
 }
 
@@ -108,6 +115,7 @@ fn change(folder: Path, request: Request) {
     :add_trade(Trade { reference, .. }, _) | :cancel(reference, _) => {
       "{reference} is already {if done.book.cancelled.has(reference) { "cancelled" } else { "booked" }}"
     }
+    :fix_rate(bond, rate) => "{bond} already pays {percent(rate)}"
     :accrue_through(last) => "nothing is left to accrue through {last}"
   })
 }
@@ -153,6 +161,7 @@ fn run(folder: Path, command: Command) {
       terms = Terms { rate: options.rate, frequency: options.pays, matures: options.matures }
       change(folder, :add_bond(name, terms))
     }
+    :rate(bond, rate) => change(folder, :fix_rate(bond, rate))
     :buy(bond, face, options) => book_trade(folder, :buy, bond, face, options)
     :sell(bond, face, options) => book_trade(folder, :sell, bond, face, options)
     :cancel(reference, options) => change(folder, :cancel(reference, options.late))

@@ -362,6 +362,114 @@ test "a correction is dated after the last accrued day, even past maturity" with
   })
 }
 
+fn add_m(rate: Str) -> Text { "bond M --rate {rate} --pays monthly --matures 2030-01-01" }
+
+const other_terms = "that bond is already in the book, with other terms"
+
+fn start_mistyped_m() {
+  expect output(add_m("4.52")) == "added bond M\n"
+  expect output("buy M 1000000 --settles 2025-01-30 --ref t1")
+    == "booked t1: buy 1000000.00 of M, settling 2025-01-30\n"
+}
+
+test "a rate that's fixed at once is the one that's accrued" with scenarios {
+  with_tool(() => {
+    start_mistyped_m()
+    expect output("rate M 4.250") == "M now pays 4.25%, not 4.52%\n"
+    expect output("rate M 4.25") == "M already pays 4.25%\n"
+    expect run_command(add_m("4.52")) == refused(other_terms)
+    expect output(add_m("4.25")) == "M is already in the book\n"
+    expect run_command("rate X 4.25") == refused("that bond isn't in the book")
+    expect output("accrue 2025-02-01") == """
+      accrued 2025-01-30: 114.24 on 1 position
+      accrued 2025-01-31: 114.25 on 1 position
+      accrued 2025-02-01: 126.49 on 1 position
+
+      """
+
+    expect output("postings M") == """
+      M: 4.25% monthly, matures 2030-01-01, accrued through 2025-02-01
+      date              face  posted  cents carried
+      2025-01-30  1000000.00  114.24         0.7419
+      2025-01-31  1000000.00  114.25         0.4838
+      2025-02-01  1000000.00  126.49         0.3052
+      total                   354.98
+
+      """
+  })
+}
+
+test "a rate that's fixed later leaves the postings, and corrects each period once" with scenarios {
+  with_tool(() => {
+    start_mistyped_m()
+    _ = output("accrue 2025-02-01")
+    expect output("rate M 4.25") == """
+      M now pays 4.25%, not 4.52%
+      correction 2025-02-02 for rate 4.25%, period from 2025-01-01: -14.52
+      correction 2025-02-02 for rate 4.25%, period from 2025-02-01: -8.03
+
+      """
+
+    expect output("rate M 4.25") == "M already pays 4.25%\n"
+
+    // The total with corrections is the one in the test above.
+    expect output("postings M") == """
+      M: 4.25% monthly, matures 2030-01-01, accrued through 2025-02-01
+      date              face  posted  cents carried
+      2025-01-30  1000000.00  121.50         0.5483
+      2025-01-31  1000000.00  121.51         0.0967
+      2025-02-01  1000000.00  134.52         0.4896
+      total                   377.53
+      correction 2025-02-02 for rate 4.25%, period from 2025-01-01: -14.52
+      correction 2025-02-02 for rate 4.25%, period from 2025-02-01: -8.03
+      total with corrections: 354.98
+
+      """
+
+    _ = output("accrue 2025-02-28")
+    expect total("postings M --to 2025-02-01") == "377.53"
+    expect total("postings M --period 2025-02-01") == "3541.67"
+  })
+}
+
+test "a rate can be fixed again and again, and no trade or other bond changes" with scenarios {
+  with_tool(() => {
+    start_mistyped_m()
+    for command in [
+      add_a,
+      "buy A 1000 --settles 2025-01-30 --ref t2",
+      "sell M 1 --settles 2025-01-31 --ref t3",
+      "cancel t3",
+      "accrue 2025-02-01",
+    ] {
+      _ = output(command)
+    }
+
+    reports = ["trades M", "trades A", "postings A"]
+    before = reports.map(report => output(report))
+    var earlier = "4.52"
+    for rate in ["4.25", "0", "100", "10", "0.000001", "4.52", "4.25", "4.52"] {
+      expect output("rate M {rate}").lines()[0] == "M now pays {rate}%, not {earlier}%"
+      expect reports.map(report => output(report)) == before
+      earlier = rate
+    }
+
+    expect total("postings M") == "377.53"
+  })
+}
+
+test "a rate that's out of range is a usage error" with scenarios {
+  with_tool(() => {
+    start_mistyped_m()
+    for rate in ["-1", "100.000001", "4.2500001", "4.25%", "four", "", "4.25 4.5"] {
+      ran = run_command("rate M {rate}")
+      expect ran.exit_code == 2 and ran.stdout == ""
+    }
+
+    expect output("rate M 4.52") == "M already pays 4.52%\n"
+  })
+}
+
 // Two positions, accrued up to two days before a coupon date.
 fn start_book() {
   for command in [

@@ -3,10 +3,12 @@ import time { Date }
 import unicode
 import ./accrual { Posting, Residue, parts_per_cent }
 import ./bonds { Day, Terms }
-import ./books { Book, Name, Refusal, Trade }
+import ./books { Book, Name, RateFix, Refusal, Trade }
 import ./entries { Entry }
-import ./money { Money }
+import ./money { Money, Rate }
 import ./positions { Correction }
+
+pub fn percent(rate: Rate) -> Text { "{rate.text().without_trailing_zeros()}%" }
 
 pub fn trade_line(trade: Trade) -> Text {
   "{trade.reference}: {trade.side} {trade.face} of {trade.bond}, settling {trade.settles}"
@@ -27,12 +29,15 @@ pub fn trade_list(book: Book, bond: Name) -> Text {
   lines
 }
 
-pub fn correction_line(reference: Name, correction: Correction) -> Text {
+// What a rate fix's corrections are for. It has a space, so it can't be a trade's reference.
+pub fn cause_of(fix: RateFix) -> Text { "rate {percent(fix.rate)}" }
+
+pub fn correction_line(cause: Str, correction: Correction) -> Text {
   // Even the calendar's last day can be accrued, and no Date comes after it.
   date =
     Day.of(correction.made_after + 1).map(day => "{Date.from_day_number(day)}") else "10000-01-01"
   period = Date.from_day_number(correction.period.start)
-  "correction {date} for {reference}, period from {period}: {correction.amount}"
+  "correction {date} for {cause}, period from {period}: {correction.amount}"
 }
 
 // The dates to show. Both ends are included, and one that's missing leaves that side open.
@@ -57,12 +62,12 @@ fn Span.shows(self, correction: Correction) -> Bool {
   }
 }
 
-// One bond's postings, and its corrections with their trades' references, gathered as the journal
-// is replayed.
+// One bond's postings, and its corrections with what each is for, gathered as the journal is
+// replayed.
 pub type History {
   bond: Name,
   postings: List<(Date, Posting)> = [],
-  corrections: List<(Name, Correction)> = [],
+  corrections: List<(Text, Correction)> = [],
 }
 
 pub fn History.new(bond: Name) -> History { History { bond } }
@@ -76,15 +81,18 @@ pub fn History.gather(edit self, entry: Entry) {
     :late_trade(trade, corrections) | :cancellation(trade, corrections) => if trade.bond == @bond {
       for made in corrections { @corrections.push((trade.reference, made)) }
     }
+    :rate_fix(fix, corrections) => if fix.bond == @bond {
+      for made in corrections { @corrections.push((cause_of(fix), made)) }
+    }
   }
 }
 
 // What follows a table with this total. It's nothing if there's no correction to show.
 fn History.correction_lines(self, span: Span, posted: Money) -> Text {
   var lines = "", total = posted
-  for (reference, correction) in @corrections {
+  for (cause, correction) in @corrections {
     if not span.shows(correction) { continue }
-    lines.add("{correction_line(reference, correction)}\n")
+    lines.add("{correction_line(cause, correction)}\n")
     total += correction.amount
   }
 
@@ -109,14 +117,13 @@ pub fn History.statement(self, book: Book, span: Span) -> Text {
   total = shown.sum(((_, posting)) => posting.amount)
   rows.push(["total", "", "{total}"])
 
-  rate = terms.rate.text().without_trailing_zeros()
   progress = if book.accrued_through is some(day) {
     "accrued through {Date.from_day_number(day)}"
   } else {
     "not yet accrued"
   }
 
-  "{@bond}: {rate}% {terms.frequency.name}, matures {terms.matures}, {progress}\n"
+  "{@bond}: {percent(terms.rate)} {terms.frequency.name}, matures {terms.matures}, {progress}\n"
     + unicode.format_table(rows, [:left, :right, :right, :right])
     + @correction_lines(span, total)
 }
