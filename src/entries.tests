@@ -3,6 +3,7 @@ import ./helpers { date }
 import ./model {
   ModelBond, ModelCorrection, ModelPosting, Run, Step, busy_steps, last_day, model_date, scale,
 }
+import ./statements { cause_of }
 
 const terms = Terms { rate: 12, frequency: :monthly, matures: date("2030-05-15") }
 
@@ -61,12 +62,18 @@ fn corrections_in(journal: [Entry], bond: ModelBond) -> List<ModelCorrection> {
   day_zero = model_date(0).day_number()
   var found = List<ModelCorrection>()
   for entry in journal {
-    :late_trade(trade, corrections) | :cancellation(trade, corrections) = entry else continue
-    if trade.bond != bond.name { continue }
+    (its, cause, corrections) = match entry {
+      :late_trade(trade, made) | :cancellation(trade, made) =>
+        (trade.bond, "{trade.reference}", made)
+      :rate_fix(fix, made) => (fix.bond, cause_of(fix), made)
+      else => continue
+    }
+
+    if its != bond.name { continue }
     for made in corrections {
       found.push(ModelCorrection {
         day: made.made_after + 1 - day_zero,
-        reference: trade.reference,
+        cause,
         start: made.period.start - day_zero,
         cents: made.amount.units,
       })
@@ -137,5 +144,23 @@ test "the corrections agree with the model around the leap day, a gap and maturi
     :accrue(accrued + 1),
     :cancel(1, true),
     :cancel(0, true),
+  ])
+}
+
+test "a rate fix agrees with the model before a trade, in a gap, past maturity and among late trades" {
+  bond = each(ModelBond.all)
+  (millionths, accrued) = (each(0, 4_520_000, 100_000_000), each(9, 10, 58, 59, 60, 105, 424))
+  check_against_model([
+    :buy(:annual, 100_000_000_000_000, 5),
+    :buy(bond, 123_456_789, 10),
+    :sell_out(bond, 12),
+    :buy(bond, 777_777, 59),
+    :accrue(accrued),
+    :fix_rate(bond, millionths),
+    :fix_rate(bond, millionths),
+    :accrue(accrued + 1),
+    :buy_late(bond, 101, 0),
+    :cancel(0, true),
+    :restore_rate(bond),
   ])
 }

@@ -39,6 +39,7 @@ const most_cents = 100_000_000_000_000
 
 pub type ModelDay = Int where 0 <= it <= last_day
 pub type ModelCents = Int where 1 <= it <= most_cents
+pub type ModelMillionths = Int where 0 <= it <= 100_000_000
 
 pub type Step =
   | buy(ModelBond, ModelCents, ModelDay)
@@ -47,6 +48,8 @@ pub type Step =
   | buy_late(ModelBond, ModelCents, ModelDay)
   | sell_late(ModelBond, ModelCents, ModelDay)
   | cancel(which: u8, is_late: Bool)
+  | fix_rate(ModelBond, ModelMillionths)
+  | restore_rate(ModelBond)
   | send_last_trade_again
   | accrue(ModelDay)
 
@@ -56,7 +59,7 @@ data ModelTrade { bond: ModelBond, cents: Int, day: Int, is_cancelled: Bool = fa
 pub data ModelPosting { day: Int, face: Int, cents: Int, carried: Int }
 
 // It's dated `day`, and is for the period that begins on `start`.
-pub data ModelCorrection { day: Int, reference: Text, start: Int, cents: Int }
+pub data ModelCorrection { day: Int, cause: Text, start: Int, cents: Int }
 
 // Every period's length divides this.
 pub const scale = 29 * 30 * 31 * 90 * 91 * 92 * 181 * 365 * 366
@@ -64,6 +67,7 @@ pub const scale = 29 * 30 * 31 * 90 * 91 * 92 * 181 * 365 * 366
 // The model, and beside it the real book and its journal.
 pub type Run {
   trades: List<ModelTrade> = [],
+  fixed_rates: Map<ModelBond, Int> = Map(),
   postings: List<(ModelBond, ModelPosting)> = [],
   corrections: List<(ModelBond, ModelCorrection)> = [],
   first_accrued: Int? = none,
@@ -80,15 +84,18 @@ fn held(trades: [ModelTrade], bond: ModelBond, day: Int) -> Int {
   })
 }
 
-// What would have been posted had just the standing trades been booked, on time. A day's posting is
-// the growth in the whole cents of all the interest that's been earned so far.
+fn Run.rate(self, bond: ModelBond) -> Int { @fixed_rates.get(bond) else bond.rate_in_millionths }
+
+// What would have been posted had just the standing trades been booked, on time and at the bond's
+// present rate. A day's posting is the growth in the whole cents of all the interest that's been
+// earned so far.
 fn Run.on_time_postings(self, bond: ModelBond) -> List<ModelPosting> {
   var earned: i128 = 0, postings = List<ModelPosting>()
   for day in 0..min((@closed else -1) + 1, bond.maturity()) {
     face = held(@trades, bond, day)
     if face == 0 { continue }
     (start, end) = bond.coupons_around(day)
-    coupon = (2 * i128(face) * bond.rate_in_millionths / (100_000_000 * bond.per_year) + 1) / 2
+    coupon = (2 * i128(face) * @rate(bond) / (100_000_000 * bond.per_year) + 1) / 2
     before = earned / scale
     earned += coupon * scale / (end - start)
     cents = Int(earned / scale - before)
@@ -134,10 +141,9 @@ fn cents_between(postings: [ModelPosting], start: Int, end: Int) -> Int {
   postings.sum(posting => if start <= posting.day < end { posting.cents } else { 0 })
 }
 
-// Gives every period of this trade's bond what it should have, less what it has so far.
-fn Run.correct(edit self, number: Int) {
+// Gives every period of this bond what it should have, less what it has so far.
+fn Run.correct(edit self, bond: ModelBond, cause: Str) {
   last = @closed else return
-  bond = @trades[number].bond
   (due, posted) = (@on_time_postings(bond), @expected_postings(bond))
   for at in 1..bond.coupon_days.size {
     (start, end) = (bond.coupon_days[at - 1], bond.coupon_days[at])
@@ -145,9 +151,7 @@ fn Run.correct(edit self, number: Int) {
       @expected_corrections(bond).filter(made => made.start == start).sum(made => made.cents)
     cents = cents_between(due, start, end) - cents_between(posted, start, end) - corrected
     if cents == 0 { continue }
-    @corrections.push(
-      (bond, ModelCorrection { day: last + 1, reference: "t{number}", start, cents })
-    )
+    @corrections.push((bond, ModelCorrection { day: last + 1, cause, start, cents }))
   }
 }
 
@@ -180,7 +184,7 @@ fn Run.trade(edit self, wanted: ModelTrade, is_late: Bool = false) {
   @carry_out(wanted.request(@trades.size, is_late), refusal)
   if refusal is not none { return }
   @trades.push(wanted)
-  @correct(@trades.size - 1)
+  @correct(wanted.bond, "t{@trades.size - 1}")
 }
 
 fn Run.cancel(edit self, number: Int, is_late: Bool) {
@@ -195,7 +199,15 @@ fn Run.cancel(edit self, number: Int, is_late: Bool) {
   @carry_out(request, refusal)
   if refusal is not none { return }
   @trades = without_it
-  @correct(number)
+  @correct(trade.bond, "t{number}")
+}
+
+fn Run.fix_rate(edit self, bond: ModelBond, millionths: Int) {
+  @carry_out(:fix_rate(bond.name, Percent.units(millionths)))
+  @fixed_rates[bond] = millionths
+  var shown = "{millionths / 1_000_000}.{(millionths % 1_000_000).zero_pad(6)}"
+  while shown.ends_with("0") { _ = shown.pop() }
+  @correct(bond, "rate {shown.trim_suffix(".")}%")
 }
 
 fn Run.accrue(edit self, through: Int) {
@@ -234,6 +246,8 @@ pub fn Run.new(steps: [Step]) -> Run {
       :sell_late(bond, cents, day) =>
         run.trade(ModelTrade { bond, cents: -cents, day }, is_late: true)
       :cancel(which, is_late) => run.cancel(which % (run.trades.size + 1), is_late)
+      :fix_rate(bond, millionths) => run.fix_rate(bond, millionths)
+      :restore_rate(bond) => run.fix_rate(bond, bond.rate_in_millionths)
       :send_last_trade_again => if run.trades.last() is some(last) {
         run.carry_out(last.request(run.trades.size - 1))
       }
@@ -245,18 +259,20 @@ pub fn Run.new(steps: [Step]) -> Run {
 }
 
 // A long run in which most trades are late or cancelled, which generated steps seldom are. Amounts
-// are of every size, so that some corrections are a cent or nothing.
+// and rates are of every size, so that some corrections are a cent or nothing.
 pub fn busy_steps(seed: u64) -> List<Step> {
   var rng = random.new(seed), steps = List<Step>()
-  for today in 5..last_day by 4 {
+  for today in 5..last_day by 3 {
     bond = ModelBond.all[rng.below(ModelBond.all.size)]
     cents = 1 + rng.below(10.pow(rng.below(15)))
     day = rng.below(today + 5)
-    steps.push(match rng.below(7) {
+    steps.push(match rng.below(9) {
       0 | 1 => :buy_late(bond, cents, day)
       2 => :sell_late(bond, cents, day)
       3 => :sell_out(bond, today)
       4 => :cancel(u8(rng.below(today / 10 + 1)), true)
+      5 => :fix_rate(bond, rng.below(10.pow(rng.below(9))))
+      6 => :restore_rate(bond)
       else => :accrue(today)
     })
   }

@@ -38,9 +38,9 @@ fn expected_rows(
 
   rows.push("total {money(total)}")
   corrections = run.expected_corrections(bond).filter(shows)
-  for ModelCorrection { day, reference, start, cents } in corrections {
+  for ModelCorrection { day, cause, start, cents } in corrections {
     rows.push(
-      "correction {model_date(day)} for {reference}, period from {model_date(start)}: {money(cents)}"
+      "correction {model_date(day)} for {cause}, period from {model_date(start)}: {money(cents)}"
     )
     total += cents
   }
