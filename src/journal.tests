@@ -75,6 +75,28 @@ test "a journal whose late trade or cancellation has a wrong correction is rejec
   expect_rejected()
 }
 
+type FixSlip = lost | amount | mistyped | rate | bond | repeated
+
+test "a journal that has a wrong rate fix is rejected" {
+  var journal =
+    Run([:buy(:fifteenth, 100_000, 0), :accrue(20), :fix_rate(:fifteenth, 4_250_000)]).journal
+  (slip, sound) = (each(FixSlip.all), journal[journal.size - 1])
+  :rate_fix(fix, corrections) = edit journal[journal.size - 1] else panic("that's a rate fix")
+
+  expect corrections.size == 2
+  match slip {
+    :lost => _ = corrections.remove(1)
+    :amount => corrections[0].amount += 0.01
+    :mistyped => fix.mistyped = 12
+    :rate => fix.rate = 5
+    :bond => fix.bond = "unknown"
+    :repeated => journal.push(sound)
+  }
+
+  write_journal(encoded(journal))
+  expect_rejected()
+}
+
 test "a journal that has a late trade as an ordinary one is rejected" {
   var journal =
     Run([:buy(:fifteenth, 100_000, 0), :accrue(2), :buy_late(:fifteenth, 50_000, 1)]).journal

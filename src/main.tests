@@ -506,6 +506,7 @@ test "two commands at once act as if one ran after the other" with scenarios {
 // Late changes to that book. The sale needs the purchase that's cancelled.
 const late_sale = "sell A 600 --settles 2020-05-13 --ref t3 --late"
 const late_cancellation = "cancel t1 --late"
+const rate_fix = "rate A 6"
 
 test "a late change and another command at once act as if one ran after the other" with scenarios {
   set_time_limit(120s)
@@ -514,6 +515,15 @@ test "a late change and another command at once act as if one ran after the othe
   with_tool(() => {
     start_book()
     check_concurrent(first, second, reads: ["postings A", "trades A"])
+  })
+}
+
+test "a rate fix and another command at once act as if one ran after the other" with scenarios {
+  set_time_limit(120s)
+  other = each(rate_fix, "rate A 9", add_a, late_sale, Step.accrual.command)
+  with_tool(() => {
+    start_book()
+    check_concurrent(rate_fix, other, reads: ["postings A"])
   })
 }
 
@@ -573,7 +583,7 @@ test "whatever fails, a trade that's sent again is booked once" with scenarios {
 }
 
 test "whatever fails, a late change has all of its corrections or isn't made" with scenarios {
-  command = each(late_sale, late_cancellation)
+  command = each(late_sale, late_cancellation, rate_fix)
   with_tool(() => {
     start_book()
     _ = output("accrue 2020-05-16")
@@ -584,9 +594,10 @@ test "whatever fails, a late change has all of its corrections or isn't made" wi
 }
 
 test "whatever fails, a late change that's sent again is corrected once" with scenarios {
-  (command, reference, if_done, first, second, in_all) = each(
-    (late_sale, "t3", "booked", "-0.40", "-0.39", "0.85"),
-    (late_cancellation, "t1", "cancelled", "-1.00", "-0.64", "0.00"),
+  (command, cause, if_done, first, second, in_all) = each(
+    (late_sale, "t3", "t3 is already booked\n", "-0.40", "-0.39", "0.85"),
+    (late_cancellation, "t1", "t1 is already cancelled\n", "-1.00", "-0.64", "0.00"),
+    (rate_fix, "rate 6%", "A already pays 6%\n", "-0.50", "-0.32", "0.82"),
   )
 
   with_tool(() => {
@@ -596,12 +607,12 @@ test "whatever fails, a late change that's sent again is corrected once" with sc
     if each(true, false) { power_loss() }
 
     again = output(command)
-    if interrupted.stdout != "" { expect again == "{reference} is already {if_done}\n" }
+    if interrupted.stdout != "" { expect again == if_done }
     power_loss()
 
     expect output("postings A").lines()[8..] == [
-      "correction 2020-05-17 for {reference}, period from 2020-04-15: {first}",
-      "correction 2020-05-17 for {reference}, period from 2020-05-15: {second}",
+      "correction 2020-05-17 for {cause}, period from 2020-04-15: {first}",
+      "correction 2020-05-17 for {cause}, period from 2020-05-15: {second}",
       "total with corrections: {in_all}",
     ]
   })
@@ -746,7 +757,15 @@ test "every command refuses a bad copy of a book, and leaves it as it is" with s
 
 fn expect_refused(folder: Str) {
   before = files_in(folder)
-  for command in ["postings A", "trades A", add_a, buy_a, late_cancellation, "accrue 2020-05-14"] {
+  for command in [
+    "postings A",
+    "trades A",
+    add_a,
+    buy_a,
+    late_cancellation,
+    rate_fix,
+    "accrue 2020-05-14",
+  ] {
     ran = run_command("--book {folder} {command}")
     expect ran.exit_code == 3 and ran.stdout == "" and not ran.stderr.contains("there's no book")
     expect files_in(folder) == before
@@ -847,5 +866,21 @@ test "a book from an earlier version takes corrections for the days that it had 
       == ["correction 2024-05-06 for t9, period from 2024-02-29: 1645.72"]
     _ = output("accrue 2024-08-30")
     expect total("postings SEMIANNUAL --period 2024-08-30") == "21250.00"
+  })
+}
+
+test "a book from an earlier version takes a rate fix, even for a bond that has matured"
+    with scenarios {
+  with_tool(() => {
+    restore_old_book()
+    expect output("rate HALF-CENT 2") == """
+      HALF-CENT now pays 2%, not 1%
+      correction 2024-05-06 for rate 2%, period from 2023-09-15: 0.50
+
+      """
+
+    _ = output("rate SEMIANNUAL 4.52")
+    expect total("postings SEMIANNUAL --period 2024-02-28") == "22600.00"
+    expect total("postings SEMIANNUAL --to 2024-05-05") == "27342.05"
   })
 }

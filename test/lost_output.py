@@ -15,6 +15,7 @@ CHANGES = [
     "accrue 2020-05-20",
     "buy A 300 --settles 2020-04-10 --ref t3 --late",
     "cancel t2 --late",
+    "rate A 6",
 ]
 
 
