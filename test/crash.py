@@ -3,13 +3,15 @@
 
 Every posting is then compared with one worked out in exact fractions, and so are the reports for
 ranges of dates and for coupon periods. Then it books and cancels thousands of late trades, killing
-some, and compares each period's total with what booking them on time would have given.
+some, and compares each period's total with what booking them on time would have given. It does
+the same for a run of rate fixes.
 """
 import calendar
 import math
 import os
 import random
 import resource
+import shutil
 import subprocess
 import time
 from datetime import date, timedelta
@@ -138,6 +140,18 @@ def cpu_seconds(*words):
     return resource.getrusage(resource.RUSAGE_CHILDREN).ru_utime - before
 
 
+def check_corrected(rate, matures, trades):
+    """Accrues the last day, and compares the residue and each period's total with exact ones."""
+    run("accrue", LAST)
+    rows = expected_rows(rate, 12, matures, trades)
+    assert run("postings", "L", "--from", LAST).splitlines()[2].split() == rows[-1], "the residue is wrong"
+    coupons = [coupon for coupon in coupon_dates(matures, 12) if coupon <= LAST]
+    for start, end in zip(coupons, coupons[1:]):
+        total = sum(int(row[2].replace(".", "")) for row in rows if str(start) <= row[0] < str(end))
+        assert run("postings", "L", "--period", start).split()[-1] == money(total), f"{start} is wrong"
+    return len(coupons) - 1
+
+
 os.mkdir("late")
 os.chdir("late")
 rate, matures, standing = "7.654321", date(2030, 1, 31), {}
@@ -157,11 +171,18 @@ for number in range(2000):
 
 assert run("postings", "L", "--to", LAST - ONE_DAY) == closed_report, "a closed range has changed"
 assert cpu_seconds("trades", "L") < 0.5, "the book is slow to open"
-run("accrue", LAST)
-rows = expected_rows(rate, 12, matures, [(FIRST, 10**12), *standing.values()])
-assert run("postings", "L", "--from", LAST).splitlines()[2].split() == rows[-1], "the residue is wrong"
-coupons = [coupon for coupon in coupon_dates(matures, 12) if coupon <= LAST]
-for start, end in zip(coupons, coupons[1:]):
-    total = sum(int(row[2].replace(".", "")) for row in rows if str(start) <= row[0] < str(end))
-    assert run("postings", "L", "--period", start).split()[-1] == money(total), f"{start} is wrong"
-print(f"{len(coupons) - 1} periods are right after 2000 late changes")
+shutil.copytree("book", "../fixed/book")
+trades = [(FIRST, 10**12), *standing.values()]
+print(f"{check_corrected(rate, matures, trades)} periods are right after 2000 late changes")
+
+os.chdir("../fixed")
+trade_list = run("trades", "L")
+for _ in range(50):
+    rate = f"{rng.randrange(100)}.{rng.randrange(10**6):06}"
+    run_after_a_kill("rate", "L", rate)
+
+closed_rows = run("postings", "L", "--to", LAST - ONE_DAY).splitlines()[1:]
+assert closed_rows == closed_report.splitlines()[1:], "a closed range has changed"
+assert run("trades", "L") == trade_list, "a trade has changed"
+assert cpu_seconds("trades", "L") < 0.5, "the book is slow to open"
+print(f"{check_corrected(rate, matures, trades)} periods are right after 50 rate fixes")

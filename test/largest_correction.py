@@ -1,5 +1,8 @@
 #!/usr/bin/env python3
-"""Books and cancels the latest trade that there can be: a trillion at 100%, 10,000 years late."""
+"""Books and cancels the latest trade that there can be: a trillion at 100%, 10,000 years late.
+
+Then it fixes the rate on such a trade, from the highest to the lowest and back.
+"""
 import os
 import subprocess
 
@@ -26,3 +29,11 @@ assert run("postings M")[-1] == f"total with corrections: {total // 100}.{total 
 assert run("cancel t1 --late")[1:] == cancelled
 assert run("postings M")[3:] == booked + cancelled + ["total with corrections: 0.00"]
 assert run("trades M") == ["t1: buy 1000000000000.00 of M, settling 0000-01-01, cancelled"]
+
+run("buy M 1000000000000 --settles 0000-01-01 --ref t2 --late")
+lowered = [line.replace("t1", "rate 0%") for line in cancelled]
+raised = [line.replace("t1", "rate 100%") for line in booked]
+assert run("rate M 0") == ["M now pays 0%, not 100%"] + lowered
+assert run("postings M")[-1] == "total with corrections: 0.00"
+assert run("rate M 100") == ["M now pays 100%, not 0%"] + raised
+assert run("postings M")[-1] == f"total with corrections: {total // 100}.{total % 100:02}"
