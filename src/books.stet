@@ -348,6 +348,7 @@ pub fn Book.fix_rate(edit self, bond: Name, rate: Rate) -> (RateFix, List<Correc
   edit position = @positions.get(bond) else fail Refusal.unknown_bond
   fix = RateFix { bond, mistyped: position.terms.rate, rate }
   if fix.mistyped == rate { return none }
+  proof bonds.rate_leaves_the_calendar(position.terms, Terms { ..position.terms, rate })
   (fix, position.fix_rate(rate, @accrued_through))
 }
 
@@ -478,8 +479,9 @@ pub proof fn a_period_adds_up_to_its_coupon(book: Book, name: Name, period: Peri
   }
 }
 
-// Only the standing trades matter, and not when they were booked or what was cancelled. So one of
-// these books may be the one in which just those trades were booked, all on time.
+// Only the standing trades matter, and not when they were booked or what was cancelled. Nor do the
+// rates that a bond had before. So one of these books may be the one in which the bond always had
+// its present rate, and just those trades were booked, all on time.
 pub proof fn lateness_makes_no_difference(book: Book, other: Book, name: Name, period: Period) {
   require book.trades == other.trades
   require book.accrued_through == other.accrued_through

@@ -23,7 +23,14 @@ pub fn Holdings.face_on(self, day: Day) -> Amount {
 }
 
 // The first day on which something is held.
-pub fn Holdings.first_held(self) -> Day? { @steps.first_where(step => step.face > 0)?.from }
+pub fn Holdings.first_held(self) -> Day? {
+  claim if result is some(first) { @face_on(first) > 0 }
+  claim every day: Day {
+    if @face_on(day) > 0 { result is some(first) and first <= day }
+  }
+
+  @steps.first_where(step => step.face > 0)?.from
+}
 
 // Some days in a row with the same face amount. They end before `until`.
 pub data Run { face: Amount, from: Day, until: Int }

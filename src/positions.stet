@@ -171,21 +171,34 @@ pub fn Position.fix_rate(edit self, rate: Rate, accrued_through: Day?) -> List<C
     result.is_empty()
   }
 
-  first_held = @first_period_held()
-  @terms.rate = rate
-  last = accrued_through else return []
-  first = first_held else return []
-  if first.start > last { return [] }
+  terms = Terms { ..@terms, rate }
+  proof bonds.rate_leaves_the_calendar(@terms, terms)
+  spec open = if accrued_through is some(last) { last + 1 } else { first_day }
+  proof idle_days_need_no_posting(self, open)
 
-  (corrections, residue) =
-    correct_periods(edit @accruals, @terms, @holdings, first, last, brought_forward: 0)
-  @residue = residue
-  @last_posted = last
-  corrections
+  if accrued_through is some(last) and @first_period_held() is some(first) and first.start <= last {
+    proof idle_periods_suit_any_rate(self, terms, first.start, open)
+    proof bonds.periods_are_apart(terms, first)
+    (corrections, residue) =
+      correct_periods(edit @accruals, terms, @holdings, first, last, brought_forward: 0)
+    @terms = terms
+    @residue = residue
+    @last_posted = last
+    return corrections
+  }
+
+  // Nothing has been earned yet, at either rate.
+  proof idle_periods_suit_any_rate(self, terms, @first_unposted(), @first_unposted())
+  @terms = terms
+  []
 }
 
-// Nothing is earned before this period, at any rate.
 fn Position.first_period_held(self) -> Period? {
+  claim if result is some(first) { @terms.has_period(first) }
+  claim every day: Day {
+    if @face_on(day) > 0 { result is some(first) and first.start <= day }
+  }
+
   @terms.period_on(Date.from_day_number(try @holdings.first_held()))
 }
 

@@ -56,3 +56,16 @@ pub proof fn periods_are_apart(terms: Terms, period: Period) {
     }
   }
 }
+
+// A bond has the same periods and the same term at any rate.
+pub proof fn rate_leaves_the_calendar(terms: Terms, fixed: Terms) {
+  require fixed.frequency == terms.frequency, fixed.matures == terms.matures
+
+  claim every period: Period { fixed.has_period(period) == terms.has_period(period) }
+  claim every day: Day { fixed.is_in_term(day) == terms.is_in_term(day) }
+
+  prove every day: Int { fixed.is_coupon_day(day) == terms.is_coupon_day(day) } by {
+    unfold fixed.is_coupon_day(day)
+    unfold terms.is_coupon_day(day)
+  }
+}

@@ -14,3 +14,25 @@ pub proof fn idle_days_need_no_posting(position: Position, open: Int) {
     open,
   )
 }
+
+// Up to the first day on which something is held, the accruals are right at any rate.
+proof fn idle_periods_suit_any_rate(position: Position, fixed: Terms, idle_until: Int, open: Int) {
+  require fixed.frequency == position.terms.frequency, fixed.matures == position.terms.matures
+  require first_day <= idle_until <= open, position.is_accrued_before(open)
+  require every day: Day {
+    if day < idle_until { position.face_on(day) == 0 }
+  }
+
+  claim earned_before(fixed, position.holdings, idle_until) == 0
+  claim if idle_until == open { position.residue == 0 }
+  claim every period: Period {
+    if fixed.has_period(period)
+        and (min(period.end(), open) <= idle_until or period.start >= open) {
+      is_accrued(position.accruals.get(period), fixed, position.holdings, period, open)
+    }
+  }
+
+  bonds.rate_leaves_the_calendar(position.terms, fixed)
+  interest.idle_days_earn_nothing(position.terms, position.holdings, first_day, idle_until)
+  interest.idle_days_earn_nothing(fixed, position.holdings, first_day, idle_until)
+}
