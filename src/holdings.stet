@@ -53,6 +53,7 @@ pub fn Holdings.runs(self, from: Day, until: Day) -> List<Run> {
       run.from == @steps[begun + at - 1].from and run.face == @steps[begun + at - 1].face
     }
 
+    // The runs so far begin at `from`, and end where the one in hand begins.
     invariant if runs.size == 0 {
       run.from == from
     } else {

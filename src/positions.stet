@@ -178,7 +178,6 @@ pub fn Position.fix_rate(edit self, rate: Rate, accrued_through: Day?) -> List<C
 
   if accrued_through is some(last) and @first_period_held() is some(first) and first.start <= last {
     proof idle_periods_suit_any_rate(self, terms, first.start, open)
-    proof bonds.periods_are_apart(terms, first)
     (corrections, residue) =
       correct_periods(edit @accruals, terms, @holdings, first, last, brought_forward: 0)
     @terms = terms

@@ -63,9 +63,4 @@ pub proof fn rate_leaves_the_calendar(terms: Terms, fixed: Terms) {
 
   claim every period: Period { fixed.has_period(period) == terms.has_period(period) }
   claim every day: Day { fixed.is_in_term(day) == terms.is_in_term(day) }
-
-  prove every day: Int { fixed.is_coupon_day(day) == terms.is_coupon_day(day) } by {
-    unfold fixed.is_coupon_day(day)
-    unfold terms.is_coupon_day(day)
-  }
 }

@@ -33,6 +33,8 @@ proof fn idle_periods_suit_any_rate(position: Position, fixed: Terms, idle_until
   }
 
   bonds.rate_leaves_the_calendar(position.terms, fixed)
+
+  // Those days earn nothing at the old rate, and nothing at the new one.
   interest.idle_days_earn_nothing(position.terms, position.holdings, first_day, idle_until)
   interest.idle_days_earn_nothing(fixed, position.holdings, first_day, idle_until)
 }
