@@ -1,6 +1,6 @@
 # Accrual book
 
-Accrues interest on bond positions daily, in whole cents. Each day's fraction of a cent is carried forward, so the days of a coupon period add up to the coupon. Late and wrong trades are put right by corrections, so a figure that's been reported never changes. Every trade, posting and correction goes into a journal, and each command rebuilds the book in memory by replaying it.
+Accrues interest on bond positions daily, in whole cents. Each day's fraction of a cent is carried forward, so the days of a coupon period add up to the coupon. Late and wrong trades, and mistyped rates, are put right by corrections, so a figure that's been reported never changes. Every trade, posting and correction goes into a journal, and each command rebuilds the book in memory by replaying it.
 
 ## Using it
 Build it with `stet build -o tmp/accrual`, and put that program on your PATH.
@@ -32,9 +32,14 @@ Build it with `stet build -o tmp/accrual`, and put that program on your PATH.
     $ accrual trades T30
     t1: buy 1000000.00 of T30, settling 2025-11-15
     t2: sell 250000.00 of T30, settling 2026-05-16, cancelled
+    $ accrual rate T30 4.52
+    T30 now pays 4.52%, not 4.25%
+    correction 2026-05-17 for rate 4.52%, period from 2025-11-15: 1350.00
+    correction 2026-05-17 for rate 4.52%, period from 2026-05-15: 14.68
 
 - `accrue DATE` accrues every day that's still due, up to that date. Those days never reopen, so a date after today needs `--ahead`.
 - `buy`, `sell` and `cancel` need `--late` if the trade settles on or before the last accrued day. They then post a correction for each coupon period whose total is now wrong, dated the first open day.
+- `rate BOND PERCENT` gives a bond the rate that it should have had all along. It's for typing slips, and not for coupons that step up or float. Days that were accrued at the wrong rate keep their postings, and their periods get corrections in the same way, with no need for `--late`.
 - `postings` shows everything, a range of dates, or with `--period` the coupon period that includes a date. Corrections follow the table: a range has those that are dated in it, and a period has those that are for it.
 - `trades` lists a bond's trades with their references, including the cancelled ones.
 - The book is in the folder `book`, or the one that `--book` names. To back it up, copy the whole folder while no command is running, and check that the copy is complete.
@@ -42,24 +47,25 @@ Build it with `stet build -o tmp/accrual`, and put that program on your PATH.
 - **After a crash or a failure, run the same command again.** Nothing is done twice: `--ref` identifies a trade, and a day is only accrued once. A repeat doesn't print its corrections again, but `postings` shows them.
 - The exit code is 1 if the book refuses a request, 2 for a wrong command line, and 3 for any other failure, such as a full disk, a damaged journal or output that can't be written. A change may have been made even so. A report that's piped to `head` ends quietly, as other commands do.
 
-NOTES.md has the day count and the other conventions. The journal keeps everything: 500 positions over 30 years make 200 MB, and a command then takes about a second. 10,000 trades that are up to a month late add less than a tenth of a second, and 5,000 that are up to 30 years late add a quarter. Leave room on the disk for twice that, since a change may begin by copying the journal, as it does after a crash. Older books open as they are, but once a book has a late trade or a cancellation, an older program refuses it.
+NOTES.md has the day count and the other conventions. The journal keeps everything: 500 positions over 30 years make 200 MB, and a command then takes about a second. 10,000 trades that are up to a month late add less than a tenth of a second, and 5,000 that are up to 30 years late add a quarter. Leave room on the disk for twice that, since a change may begin by copying the journal, as it does after a crash. Older books open as they are, but once a book has a late trade, a cancellation or a rate fix, a program from before that command refuses it.
 
 ## What's proved
-Of the book in memory, after any bonds, trades, cancellations and days:
+Of the book in memory, after any bonds, trades, cancellations, rate fixes and days:
 - **Coupons.** A coupon is face × rate ÷ coupons a year, to the nearest cent. A period runs from one of the coupon dates that NOTES.md describes to the very next one. Periods never overlap, and every day is in one, from the first coupon date in the calendar up to maturity.
-- **The sum.** Once a period's last day has been accrued, if the standing trades leave a position the same on each of its days, its postings and corrections add up to exactly its coupon, whatever residue came before.
-- **Lateness makes no difference.** Each period's total, and the residue, are what the standing trades have earned through the last accrued day. So they're the same as in a book where just those trades were booked, on time.
-- **Corrections.** A period's total moves only by a posting or a correction, and by just that amount. A late trade or cancellation lists exactly its corrections: at most one for a period, oldest first, none of zero, and each made for the day after the last accrued one.
+- **The sum.** Once a period's last day has been accrued, if the standing trades leave a position the same on each of its days, its postings and corrections add up to exactly its coupon at the bond's present rate, whatever residue came before.
+- **Lateness makes no difference.** Each period's total, and the residue, are what the standing trades have earned at the bond's present rate, through the last accrued day. So they're the same as in a book where the bond always had that rate, and just those trades were booked, on time.
+- **Corrections.** A period's total moves only by a posting or a correction, and by just that amount. A late trade, a cancellation or a rate fix lists exactly its corrections: at most one for a period, oldest first, none of zero, and each made for the day after the last accrued one.
 - **The residue** starts at zero and is always from zero to below one cent. A posting and the new residue add up to exactly the old residue and that day's interest, on what's held that day, in the bond's own period.
 - **Days.** Accrual begins at the earliest trade that stands, takes each next day in turn, and posts every position that's held that day. No position is posted twice for a day, and no day reopens. The day's entry lists each posting that was made, once, and no other.
 - **Trades.** What's held on a day is what the standing trades have bought by then less what they've sold, with each reference counted once, and it's never negative. A new trade is accepted just when its bond is in the book, its day is in the bond's term and is open or allowed to be late, and the holding stays from zero to one trillion from then on. A repeat or a refusal changes nothing.
 - **Cancelling.** A standing trade is cancelled just when its day is open or allowed to be late, and the holding stays in that range without it. It never stands again, and its reference stays taken. A repeat or a refusal changes nothing.
+- **Fixing a rate** is refused just when the bond is unknown. The bond then has that rate, with its other terms and its holdings as they were, and no trade or other position changes. If it already had that rate, as on a repeat, nothing changes.
 - **Nothing else moves.** A trade, a cancellation or a new bond leaves the other positions and trades alone. On an open day, a trade or a cancellation leaves its own position's totals and residue alone too.
 
 Of the journal:
 - A request that succeeds has gone on until the book has all that it asked for, and has saved each change, once. It journals nothing else, and a late change is in one entry with all its corrections. So an accrual reaches its date, unless no trade settles by then, and goes no further. Turning a request into entries refuses just what the book refuses.
-- An entry reads back as it was written, and replaying it on the book as it stood makes the very same change. Replay rejects a record that isn't an entry, an entry that's there twice, a trade or a cancellation that the book would refuse, a day that isn't the next one, and postings or corrections that aren't the ones that it works out.
-- No bond, trade, cancellation, correction or day is announced until the journal has confirmed that it's on disk. Nor is a request checked against the book until the journal has confirmed what it already holds.
+- An entry reads back as it was written, and replaying it on the book as it stood makes the very same change. Replay rejects a record that isn't an entry, a bond, trade, cancellation or day that's there twice, a trade or a cancellation that the book would refuse, a rate fix that doesn't start from the bond's rate or doesn't change it, a day that isn't the next one, and postings or corrections that aren't the ones that it works out.
+- No bond, trade, cancellation, rate fix, correction or day is announced until the journal has confirmed that it's on disk. Nor is a request checked against the book until the journal has confirmed what it already holds.
 
 The proofs stop at the command line, at the printed text, and at the journal's files: they take server/wal's word for what's on disk, and don't show that it hands every record back in order. They're about calls that return. Only working out a coupon, finding a period and accruing one position are also proved not to panic.
 
@@ -71,6 +77,6 @@ Replay works out every posting and correction again, and the command stops if on
 - That a fair command succeeds, that it works on the book that replay made, and that it stops if replay rejects a record.
 - That a report has the right rows, corrections and totals, for a range or a period, that the report for a range of accrued dates never changes, and that `trades` is complete and in order. The book and its reports are compared with a plain model, which has each frequency, a leap day and the largest position, and the built program's reports with exact fractions.
 - That the files survive a kill, a power loss and a failing disk, that damage and bad copies are noticed as described above, and that commands which run at once take turns. These run on a simulated machine, and test/crash.py also kills the real program.
-- That a book with 2,000 late changes opens quickly (test/crash.py), and that the largest trade can be 10,000 years late (test/largest_correction.py).
+- That a book with 2,000 late changes and 50 rate fixes opens quickly (test/crash.py), and that the largest trade, or a fix of its rate, can be 10,000 years late (test/largest_correction.py).
 - That a command fails if its output is lost (test/lost_output.py).
 - That a book from an earlier version still opens, goes on and takes corrections. src/golden has one from January 2027.

@@ -125,7 +125,7 @@ pub fn replay(edit book: Book, entry: Entry) -> Bool {
   // So is a change whose corrections aren't the ones that put its bond right.
   claim if result { entry.lists_corrections_of(book, old book) }
 
-  // And so is one with a day left out, or with any other change that's there twice or is refused.
+  // And so is one with a day left out, or with any other change that's a repeat or is refused.
   claim if result {
     match entry {
       :bond(name, _) => not (old book).positions.has(name)
