@@ -50,24 +50,32 @@ Build it with `stet build -o tmp/accrual`, and put that program on your PATH.
 NOTES.md has the day count and the other conventions. The journal keeps everything: 500 positions over 30 years make 200 MB, and a command then takes about a second. 10,000 trades that are up to a month late add less than a tenth of a second, and 5,000 that are up to 30 years late add a quarter. Leave room on the disk for twice that, since a change may begin by copying the journal, as it does after a crash. Older books open as they are, but once a book has a late trade, a cancellation or a rate fix, a program from before that command refuses it.
 
 ## What's proved
+A trade *stands* until it's cancelled, and a day is *open* until it's accrued. The *residue* is the fraction of a cent that a position carries forward. A period's *total* is its postings and corrections together.
+
 Of the book in memory, after any bonds, trades, cancellations, rate fixes and days:
 - **Coupons.** A coupon is face × rate ÷ coupons a year, to the nearest cent. A period runs from one of the coupon dates that NOTES.md describes to the very next one. Periods never overlap, and every day is in one, from the first coupon date in the calendar up to maturity.
 - **The sum.** Once a period's last day has been accrued, if the standing trades leave a position the same on each of its days, its postings and corrections add up to exactly its coupon at the bond's present rate, whatever residue came before.
-- **Lateness makes no difference.** Each period's total, and the residue, are what the standing trades have earned at the bond's present rate, through the last accrued day. So they're the same as in a book where the bond always had that rate, and just those trades were booked, on time.
+- **Lateness makes no difference.** Each period's total, and the residue, are what the standing trades have earned at the bond's present rate, through the last accrued day. So they're the same as in a book where the bond always had that rate, and just those trades were booked, on time. The daily postings may differ.
 - **Corrections.** A period's total moves only by a posting or a correction, and by just that amount. A late trade, a cancellation or a rate fix lists exactly its corrections: at most one for a period, oldest first, none of zero, and each made for the day after the last accrued one.
 - **The residue** starts at zero and is always from zero to below one cent. A posting and the new residue add up to exactly the old residue and that day's interest, on what's held that day, in the bond's own period.
 - **Days.** Accrual begins at the earliest trade that stands, takes each next day in turn, and posts every position that's held that day. No position is posted twice for a day, and no day reopens. The day's entry lists each posting that was made, once, and no other.
-- **Trades.** What's held on a day is what the standing trades have bought by then less what they've sold, with each reference counted once, and it's never negative. A new trade is accepted just when its bond is in the book, its day is in the bond's term and is open or allowed to be late, and the holding stays from zero to one trillion from then on. A repeat or a refusal changes nothing.
+- **Trades.** What's held on a day is what the standing trades have bought by then less what they've sold, with each reference counted once, and it's never negative. A new trade is accepted just when its bond is in the book, its day is in one of the bond's periods and is open or allowed to be late, and the holding stays from zero to one trillion from then on. A repeat or a refusal changes nothing.
 - **Cancelling.** A standing trade is cancelled just when its day is open or allowed to be late, and the holding stays in that range without it. It never stands again, and its reference stays taken. A repeat or a refusal changes nothing.
 - **Fixing a rate** is refused just when the bond is unknown. The bond then has that rate, with its other terms and its holdings as they were, and no trade or other position changes. If it already had that rate, as on a repeat, nothing changes.
 - **Nothing else moves.** A trade, a cancellation or a new bond leaves the other positions and trades alone. On an open day, a trade or a cancellation leaves its own position's totals and residue alone too.
 
-Of the journal:
-- A request that succeeds has gone on until the book has all that it asked for, and has saved each change, once. It journals nothing else, and a late change is in one entry with all its corrections. So an accrual reaches its date, unless no trade settles by then, and goes no further. Turning a request into entries refuses just what the book refuses.
-- An entry reads back as it was written, and replaying it on the book as it stood makes the very same change. Replay rejects a record that isn't an entry, a bond, trade, cancellation or day that's there twice, a trade or a cancellation that the book would refuse, a rate fix that doesn't start from the bond's rate or doesn't change it, a day that isn't the next one, and postings or corrections that aren't the ones that it works out.
-- No bond, trade, cancellation, rate fix, correction or day is announced until the journal has confirmed that it's on disk. Nor is a request checked against the book until the journal has confirmed what it already holds.
+Of the journal, which has one entry for each bond, trade, cancellation, rate fix and day:
+- **Saving.** A change that succeeds has done all that was asked, and has saved each of its entries once, and nothing else. Corrections are in the same entry as what caused them. An accrual reaches its date, unless no standing trade settles by then, and goes no further.
+- **Announcing.** A command that changes the book announces each entry only once it's on disk. It also waits until the earlier entries are on disk before it checks the request against the book.
+- **Replay.** An entry reads back as it was written, and replaying it on the book as it stood makes the very same change.
+- **A wrong journal.** Replay rejects:
+  - a record that isn't an entry
+  - a bond, trade, cancellation or day that's there twice, and a day that isn't the next one
+  - a trade or a cancellation that the book would refuse
+  - a rate fix that doesn't start from the bond's rate, or doesn't change it
+  - postings or corrections that aren't the ones that it works out
 
-The proofs stop at the command line, at the printed text, and at the journal's files: they take server/wal's word for what's on disk, and don't show that it hands every record back in order. They're about calls that return. Only working out a coupon, finding a period and accruing one position are also proved not to panic.
+The proofs don't cover the command line, the printed text, or the reports `postings` and `trades`. They trust the library that keeps the journal's files, server/wal, to say what's on disk and to hand every record back in order. So it's only tested that a crash loses nothing and does nothing twice. Nor do the proofs show that a command finishes: it could still wait forever, or stop on an internal error (a panic). Only working out a coupon, finding a period and accruing one position are proved not to panic.
 
 ## What's checked as it runs
 Replay works out every posting and correction again, and the command stops if one differs from the journal's. Amounts, rates, names and dates are checked as they're read.
@@ -75,7 +83,7 @@ Replay works out every posting and correction again, and the command stops if on
 ## What's only tested
 - That the command line becomes the right request, that a refusal gives the right reason, and that a date after today needs `--ahead`.
 - That a fair command succeeds, that it works on the book that replay made, and that it stops if replay rejects a record.
-- That a report has the right rows, corrections and totals, for a range or a period, that the report for a range of accrued dates never changes, and that `trades` is complete and in order. The book and its reports are compared with a plain model, which has each frequency, a leap day and the largest position, and the built program's reports with exact fractions.
+- That a report shows only what's on disk, that it has the right rows, corrections and totals, for a range or a period, that the report for a range of accrued dates never changes, and that `trades` is complete and in order. The book and its reports are compared with a plain model, which has each frequency, a leap day and the largest position, and the built program's reports with exact fractions.
 - That the files survive a kill, a power loss and a failing disk, that damage and bad copies are noticed as described above, and that commands which run at once take turns. These run on a simulated machine, and test/crash.py also kills the real program.
 - That a book with 2,000 late changes and 50 rate fixes opens quickly (test/crash.py), and that the largest trade, or a fix of its rate, can be 10,000 years late (test/largest_correction.py).
 - That a command fails if its output is lost (test/lost_output.py).
