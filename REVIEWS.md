@@ -49,3 +49,44 @@ README.md or NOTES.md names each of these, so they aren't counted as bugs.
 - **A mistyped folder starts a second book.** `--book bok bond …` exits 0, with one line on standard error.
 - **`rate` corrects closed periods with no `--late`,** so a slip in that command leaves corrections for good, even once it's put right. This is the open question in NOTES.md.
 - **Corrections whose output was lost aren't printed again.** `rate` with its output closed made the fix and exited 3. Only `postings` then shows its corrections.
+
+## 2027-01-07, second review, at 2867fbd
+One new bug, which delays a change and loses nothing. The code hasn't changed since the review above, so its two bugs are still open.
+
+### What I tried
+All of it was on the built program, and I left the arithmetic to the proofs and the review above.
+- 3,987 runs with a kill, a Ctrl-C, a SIGTERM, a disk error or a full disk injected by strace, at one file call after another. They covered `bond`, a late `buy`, `cancel`, `rate`, `accrue` and `postings`, on new, sound and crashed books. Each entry was whole or absent, nothing announced was lost, and running the command again gave the right book.
+- Journals of 2 to 5 MB after up to three crashes in a row, with read errors, cuts and zeroed blocks. Only the lost ending that README.md names went unnoticed. Copies that mix the files of nine snapshots showed only Bug 1.
+- A run that's suspended for 35 s, a sync that takes 35 s, a reader that stalls for 40 s, and output to a non-blocking pipe.
+- Odd spellings of the folder, hard links, linked files, other people's files called journal.0, changed line endings, names that look like options, and an older program on a book with a rate fix.
+- A day's total above one trillion, and changes during a batch of reports.
+
+### Bug 3: a change never gets its turn while reports overlap
+Month-end reports run eight at a time, on a book of the size that README.md gives, and someone books a trade:
+
+    for n in $(seq 500); do
+      accrual bond B$n --rate 4.25 --pays semiannual --matures 2040-05-15
+      accrual buy B$n 1000000 --settles 1997-01-01 --ref t$n
+    done >/dev/null
+    accrual accrue 2026-12-31 >/dev/null
+    seq 500 | xargs -P 8 -I{} accrual postings B{} --period 2026-12-01 >reports &
+    sleep 2
+    time accrual buy B1 1000 --settles 2027-01-08 --ref new
+
+**Right answer:** the trade is booked in a few seconds, once the reports that were running have finished. README.md says that commands which run at once take turns. Each report takes about a second, and the trade alone takes 0.4 s.
+
+**What it did,** in two runs of two on four cores: `buy` waited 66 s and 69 s, until all 500 reports were done, though nearly all of them began after it. If the reports don't end, nor does the wait: with four loops that each repeated `postings`, `accrue 2027-01-01` was still waiting when I ended it after 120 s. Its one message says to "end the run that has" the lock, but no one run has it for long. Unlike in Bug 2, no command here is stuck on a pipe.
+
+### More on Bug 1
+One crash is enough if journal.0 and journal.1 are both out of date. Copy a book, kill an `accrue` as in Bug 1, book a trade, and then copy only journal.end. `trades` on the copy leaves that trade out, and exits 0 with no warning.
+
+### More named gaps that could hurt, for the owner to decide
+NOTES.md names both, so they aren't counted as bugs.
+- **A cancellation made by mistake can't be undone under the broker's reference.** After `cancel t1`, sending the trade again prints `t1 is already cancelled` and exits 0 with nothing booked, so a script takes it for a success.
+- **A trade that's sent again with other capitals is booked twice.** The same purchase as `t1` and as `T1` doubles the position, with no warning.
+
+### Noticed, and not counted as bugs
+- `buy M 100.000`, which is a hundred thousand in much of Europe, books 100.00. `100,000` is refused.
+- `--book book/.` fails with exit 3, and calls the path invalid. `book/` and `.` work.
+- The journal's files have mode 0600 even with a umask of 002, which would keep a colleague or a backup account from reading them.
+- A report fails with exit 3 if the disk won't sync, as may happen with a backup on read-only media. I saw that only by injecting the error.
