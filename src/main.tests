@@ -2,7 +2,7 @@
 import time
 import server/scenarios {
   CommandResult, check_all_or_nothing, check_concurrent, main_host, power_loss, read_file_bytes,
-  remove_file, run_command, set_disk_fault, start_command, write_file,
+  remove_file, run_command, set_disk_fault, start_command, wait, write_file,
 }
 
 // The coupon is 1% of the face amount, on the 15th of each month.
@@ -770,6 +770,46 @@ fn expect_refused(folder: Str) {
     expect ran.exit_code == 3 and ran.stdout == "" and not ran.stderr.contains("there's no book")
     expect files_in(folder) == before
   }
+}
+
+// Kills a long accrual when it has posted a few days.
+fn crash(folder: Str = "book") {
+  set_disk_fault(:slow(10ms))
+  accrual = start_command("--book {folder} accrue 2030-01-01 --ahead")
+  wait(300ms)
+  expect accrual.exit_code() is none
+  accrual.signal(:kill)
+  _ = accrual.wait_for_exit(1s)
+  set_disk_fault(:ok)
+}
+
+fn copy_files(names: [Text], folder: Str) {
+  for name in names { copy_file(name, folder, :whole) }
+}
+
+fn expect_out_of_date(folder: Str) {
+  expect_refused(folder)
+  for command in ["trades A", add_a] {
+    said = run_command("--book {folder} {command}").stderr.lower_ascii()
+    expect said.contains("copy it again") and said.contains("restore a backup")
+  }
+}
+
+test "a copy that was only partly refreshed is refused, though crashes came between"
+    with scenarios {
+  (crashes, refreshed) = each((2, book_files[1..]), (1, book_files[2..]))
+  with_tool(() => {
+    for command in [add_a, buy_a] { _ = output(command) }
+    copy_files(book_files, "copy")
+    for number in 0..crashes {
+      crash()
+      _ = output("buy A 500 --settles 2020-04-16 --ref late{number} --late")
+    }
+
+    _ = output(rate_fix)
+    copy_files(refreshed, "copy")
+    expect_out_of_date("copy")
+  })
 }
 
 test "a full disk stops the accrual, but not a report" with scenarios {
