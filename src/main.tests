@@ -812,6 +812,106 @@ test "a copy that was only partly refreshed is refused, though crashes came betw
   })
 }
 
+// What can happen to a book between two backups.
+type Event = trade | repeat | crash | power_cut
+type Events = List<Event> where it.size <= 5
+
+// `known` is what the reports showed, and `noted_at` is the backup since which journal.end has
+// been the same.
+data Backup { files: List<List<u8>?>, known: Text, noted_at: Int }
+
+fn reports_on(folder: Str) -> Text {
+  output("--book {folder} trades A") + output("--book {folder} postings A")
+}
+
+// Starts a book, and backs it up then and after each event.
+fn backups_after(events: [Event]) -> List<Backup> {
+  for command in [add_a, buy_a] { _ = output(command) }
+  var backups: List<Backup> = [
+    Backup { files: files_in("book"), known: reports_on("book"), noted_at: 0 },
+  ]
+
+  for number, event in events {
+    match event {
+      :trade => _ = output("buy A 500 --settles 2020-04-16 --ref late{number} --late")
+      :repeat => _ = output(buy_a)
+      :crash => crash()
+      :power_cut => power_loss()
+    }
+
+    files = files_in("book")
+    noted_at = if files[2] == backups[number].files[2] {
+      backups[number].noted_at
+    } else {
+      number + 1
+    }
+
+    backups.push(Backup { files, known: reports_on("book"), noted_at })
+  }
+
+  backups
+}
+
+test "a copy with files of any ages is refused, or has all that its journal.end tells of" (
+  events: Events,
+  mixes: [[u8; 3]; 4],
+) with scenarios {
+  set_time_limit(120s)
+  with_tool(() => {
+    backups = backups_after(events)
+    for number, mix in mixes {
+      folder = "mix{number}"
+      ages = mix.map(age => Int(age) % backups.size)
+      for file, age in ages {
+        if backups[age].files[file] is some(contents) {
+          write_file("{folder}/{book_files[file]}", contents)
+        }
+      }
+
+      if run_command("--book {folder} trades A").exit_code != 0 {
+        expect_out_of_date(folder)
+        continue
+      }
+
+      known = reports_on(folder)
+      expect backups[backups[ages[2]].noted_at..].any(backup => backup.known == known)
+      expect output("--book {folder} {buy_a}") == "t1 is already booked\n"
+      expect reports_on(folder) == known
+    }
+  })
+}
+
+test "a whole copy of any age opens, and goes on" (events: Events) with scenarios {
+  set_time_limit(120s)
+  with_tool(() => {
+    for number, backup in backups_after(events) {
+      // It's restored over the book, whose files are newer.
+      for file, contents in backup.files { write_file("book/{book_files[file]}", contents else []) }
+      expect reports_on("book") == backup.known
+      _ = output("buy A 1 --settles 2030-01-02 --ref new{number}")
+      expect output("trades A").contains("new{number}")
+    }
+  })
+}
+
+test "a copy that has gone its own way doesn't pass for the book whose journal.end it has"
+    with scenarios {
+  // The copy has had fewer crashes than the book, as many or more, and it may have more entries.
+  (crashes, accrued_through) = each((0, "2021-06-30"), (1, "2021-06-30"), (2, "2020-12-31"))
+  with_tool(() => {
+    for command in [add_a, buy_a] { _ = output(command) }
+    copy_files(book_files, "copy")
+    for _ in 0..crashes { crash("copy") }
+    _ = output("--book copy accrue {accrued_through}")
+
+    _ = output(rate_fix)
+    crash()
+    _ = output("accrue 2021-01-31")
+    copy_files(["journal.end"], "copy")
+    expect_out_of_date("copy")
+  })
+}
+
 test "a full disk stops the accrual, but not a report" with scenarios {
   with_tool(() => {
     start_book()
