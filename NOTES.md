@@ -16,6 +16,7 @@
 10. No correction is lost or made twice. A crash leaves a late trade, a cancellation or a rate fix with all its corrections, or neither.
 11. Fixing a rate changes no trade and no holding, and nothing about any other bond.
 12. Running the same `rate` command again changes nothing more.
+13. A book whose files show that it has lost entries is never reported on or changed. A sound book, crashed or not, and a whole copy of any age always open.
 
 ## Other rules
 Replay works every posting out again. So a change to the day count, the rounding, the coupon dates or the residue could only apply to new bonds, or existing books would no longer open.
@@ -56,4 +57,5 @@ Replay works every posting out again. So a change to the day count, the rounding
 - `trades` lists a bond's trades, cancelled ones too, by settlement day and then in ASCII order of reference.
 - "Today" is the date in the machine's time zone.
 - Adding a bond starts a book in any folder, even a mistyped one. The only sign is a line on standard error.
+- A copy whose journal.end is from after a crash, and whose journal is from before the command that recovered from it, is refused even if no entry was added in between.
 - Not every lost ending of the journal is noticed. README.md gives the cases that aren't.

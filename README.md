@@ -43,7 +43,12 @@ Build it with `stet build -o tmp/accrual`, and put that program on your PATH.
 - `postings` shows everything, a range of dates, or with `--period` the coupon period that includes a date. Corrections follow the table: a range has those that are dated in it, and a period has those that are for it.
 - `trades` lists a bond's trades with their references, including the cancelled ones.
 - The book is in the folder `book`, or the one that `--book` names. To back it up, copy the whole folder while no command is running, and check that the copy is complete.
-- A book that has lost journal.0 or journal.1, or whose entries are damaged or cut short, is refused. But only journal.end says how long the journal should be, and a command writes that as it ends. So a lost ending goes unnoticed if journal.end is lost too, or if those entries came from a run that crashed and no command has changed the book since. And if both files are cut to a few bytes, they look like a book that's just been started.
+- A book that has lost journal.0 or journal.1, whose entries are damaged or cut short, or whose journal is older than its journal.end, is refused and left as it is, however many crashes it has had. Copy it again, or restore a backup.
+- Only journal.end says how much the journal should have, and a command writes that as it ends. So the files can't show that entries are missing in these cases:
+  - journal.end is lost, damaged or out of date too, as it may be after a power cut. A copy that wasn't refreshed, or only in the file that holds no entries, is just an older book.
+  - The entries came from a run that crashed, and no command has changed the book since.
+  - Both journal.0 and journal.1 are cut to a few bytes, and journal.end is lost. That looks like a book that's just been started.
+  - The copy has had changes of its own. Its files may then pass for those of a book that went further, so never mix the files of two books.
 - **After a crash or a failure, run the same command again.** Nothing is done twice: `--ref` identifies a trade, and a day is only accrued once. A repeat doesn't print its corrections again, but `postings` shows them.
 - The exit code is 1 if the book refuses a request, 2 for a wrong command line, and 3 for any other failure, such as a full disk, a damaged journal or output that can't be written. A change may have been made even so. A report that's piped to `head` ends quietly, as other commands do.
 

@@ -6,6 +6,7 @@ import io
 import tasks
 import server/wal
 import ./books { Book }
+import ./editions
 import ./entries { Entry, Request }
 
 const log_name = "journal"
@@ -32,6 +33,7 @@ fn lock_book(folder: Path, shared: Bool = false, may_start: Bool = false) -> io.
   sizes = [0, 1].map(half => io.stat("{folder}/{log_name}.{half}")?.size)
   if sizes.any(size => (size else 0) > 0) {
     if sizes.find(none) is some(half) { fail bad_copy(folder, "journal.{half}") }
+    if is_out_of_date(folder) { fail bad_copy(folder, "entries, as a file is out of date") }
   } else if io.exists("{folder}/{log_name}.end") {
     fail bad_copy(folder, "its entries")
   } else if not may_start {
@@ -39,6 +41,38 @@ fn lock_book(folder: Path, shared: Bool = false, may_start: Bool = false) -> io.
   }
 
   lock
+}
+
+// Whether a copy has files of different ages, and has lost entries by that. server/wal only holds
+// the journal to journal.end if they're of the same edition. This has to come before the journal is
+// opened for a change, which may rewrite it.
+fn is_out_of_date(folder: Path) -> Bool {
+  halves = [0, 1].map(half => start_of("{folder}/{log_name}.{half}"))
+  if halves.all(start => editions.is_spare(start)) { return true }
+
+  end_file: Path = "{folder}/{log_name}.end"
+  if not io.exists(end_file) { return false }
+  ending = editions.ending_in(start_of(end_file)) else return false
+
+  found = halves.filter_map(start => editions.edition_in(start))
+  newest = found.max_by(edition => edition.number) else return true
+  if newest == ending.edition { return false }
+  if newest.number <= ending.edition.number { return true }
+
+  // A run that made a new edition and then crashed leaves this, with no entry lost.
+  var entry_count = 0
+  wal.read(folder, log_name, _ => {
+    entry_count += 1
+    true
+  })
+
+  entry_count < ending.entries
+}
+
+fn start_of(file: Path) -> List<u8> {
+  var start = List.filled(editions.start_size, u8(0))
+  start.truncate(io.open(file).read_at(0, edit start))
+  start
 }
 
 fn no_book(folder: Path) -> error.Error {

@@ -812,25 +812,36 @@ test "a copy that was only partly refreshed is refused, though crashes came betw
   })
 }
 
+test "a copy with the spare files of two ages is refused, even with no journal.end" with scenarios {
+  with_tool(() => {
+    for command in [add_a, buy_a] { _ = output(command) }
+    copy_files(["journal.1"], "copy")
+    crash()
+    _ = output(rate_fix)
+    copy_files(["journal.0"], "copy")
+    expect_out_of_date("copy")
+  })
+}
+
 // What can happen to a book between two backups.
 type Event = trade | repeat | crash | power_cut
 type Events = List<Event> where it.size <= 5
 
-// `known` is what the reports showed, and `noted_at` is the backup since which journal.end has
-// been the same.
-data Backup { files: List<List<u8>?>, known: Text, noted_at: Int }
+// `known` is what the reports showed.
+data Backup { files: List<List<u8>?>, known: Text }
 
 fn reports_on(folder: Str) -> Text {
   output("--book {folder} trades A") + output("--book {folder} postings A")
 }
 
+fn back_up() -> Backup {
+  Backup { files: files_in("book"), known: reports_on("book") }
+}
+
 // Starts a book, and backs it up then and after each event.
 fn backups_after(events: [Event]) -> List<Backup> {
   for command in [add_a, buy_a] { _ = output(command) }
-  var backups: List<Backup> = [
-    Backup { files: files_in("book"), known: reports_on("book"), noted_at: 0 },
-  ]
-
+  var backups: List<Backup> = [back_up()]
   for number, event in events {
     match event {
       :trade => _ = output("buy A 500 --settles 2020-04-16 --ref late{number} --late")
@@ -839,14 +850,7 @@ fn backups_after(events: [Event]) -> List<Backup> {
       :power_cut => power_loss()
     }
 
-    files = files_in("book")
-    noted_at = if files[2] == backups[number].files[2] {
-      backups[number].noted_at
-    } else {
-      number + 1
-    }
-
-    backups.push(Backup { files, known: reports_on("book"), noted_at })
+    backups.push(back_up())
   }
 
   backups
@@ -873,8 +877,14 @@ test "a copy with files of any ages is refused, or has all that its journal.end 
         continue
       }
 
+      // A power cut can put journal.end back as it was, or leave it empty, when it tells of
+      // nothing.
+      end = backups[ages[2]].files[2]
+      written_at = backups.find_where(backup => backup.files[2] == end or end?.size == 0)
       known = reports_on(folder)
-      expect backups[backups[ages[2]].noted_at..].any(backup => backup.known == known)
+      expect backups[written_at else panic("it's from a backup")..].any(
+        backup => backup.known == known
+      )
       expect output("--book {folder} {buy_a}") == "t1 is already booked\n"
       expect reports_on(folder) == known
     }
@@ -891,6 +901,21 @@ test "a whole copy of any age opens, and goes on" (events: Events) with scenario
       _ = output("buy A 1 --settles 2030-01-02 --ref new{number}")
       expect output("trades A").contains("new{number}")
     }
+  })
+}
+
+test "whatever fails as a crashed book is recovered, it isn't taken for a bad copy" with scenarios {
+  set_time_limit(120s)
+  with_tool(() => {
+    start_book()
+    crash()
+    days = posted("A")
+    _ = simulate(() => run_command(Step.bond.command))
+    if each(true, false) { power_loss() }
+
+    expect posted("A") == days
+    _ = output(Step.bond.command)
+    expect posted("A") == days
   })
 }
 
