@@ -85,6 +85,10 @@ fn bad_copy(folder: Path, lost: LogLine) -> error.Error {
 
 // Replays the journal without changing it, and passes each entry to `visit` on the way.
 pub fn read_book(folder: Path, visit: fn(Entry)) -> Book {
+  // Printing waits for a reader, who may be waiting for the book. That goes for `visit` too.
+  claim never uses Stdout
+  claim never uses Log except [lock_book]
+
   _lock = lock_book(folder, shared: true)
 
   // A run that was killed may have left its last entry unsynced. What's shown has to last.
@@ -121,6 +125,10 @@ pub data Done { book: Book, has_changed: Bool }
 // Carries out a request, once other commands have finished with the book. Each entry is reported
 // when it's on disk.
 pub fn carry_out<E>(folder: Path, request: Request, report: fn(Entry) fails E) -> Done {
+  // Printing waits for a reader, who may be waiting for the book. That goes for `report` too.
+  claim never uses Stdout
+  claim never uses Log except [lock_book]
+
   // It journals only what was asked for, so an accrual goes no further than its date.
   claim before save(entry) { request.calls_for(entry) }
 

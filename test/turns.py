@@ -5,7 +5,10 @@ The simulated machine has no pipe that fills up.
 """
 import os
 import subprocess
+import time
+from contextlib import suppress
 from datetime import date, timedelta
+from pathlib import Path
 
 PROGRAM = os.environ["PROGRAM"]
 ADD_M = "bond M --rate 4.52 --pays monthly --matures 2130-01-01"
@@ -29,6 +32,35 @@ def run(book, command):
     return finish(start(book, command))
 
 
+def wait_until(is_so):
+    deadline = time.monotonic() + PATIENCE
+    while not is_so():
+        assert time.monotonic() < deadline, "it never happened"
+        time.sleep(0.01)
+
+
+def start_unread(book, command):
+    """Starts a command whose output and messages go to a full pipe.
+
+    Returns a function that reads the pipe at last, and gives the exit code and what was printed.
+    """
+    reader, writer = os.pipe()
+    os.set_blocking(writer, False)
+    with suppress(BlockingIOError):
+        while True:
+            os.write(writer, bytes(4096))
+    os.set_blocking(writer, True)
+    child = start(book, command, stdout=writer, stderr=writer)
+    os.close(writer)
+
+    def read():
+        with open(reader) as pipe:
+            printed = pipe.read().lstrip("\0")
+        return child.wait(), printed
+
+    return read
+
+
 def accrual_piped_into_reports():
     run("piped", ADD_M)
     run("piped", "buy M 1000000 --settles 2022-01-01 --ref t1")
@@ -46,7 +78,37 @@ def accrual_piped_into_reports():
     assert days == [str(date(2022, 1, 1) + timedelta(days=n)) for n in range(1826)]
 
 
+def unread_output_holds_nobody_up():
+    def journal():
+        return [file.read_bytes() for file in Path("unread/book").glob("journal.[01]")]
+
+    changes = [
+        ADD_M,  # It also says on standard error that it has started a book.
+        "buy M 1000000 --settles 2022-01-01 --ref t1",
+        "accrue 2026-12-31",
+        "sell M 400000 --settles 2022-01-10 --ref t2 --late",
+        "buy M 1000000 --settles 1800-01-01 --ref t3 --late",
+        "rate M 4.25",
+        "cancel t3 --late",
+    ]
+    others = ["rate M 4.25", "accrue 2026-12-31", "cancel t9", "postings M", "trades M"]
+    for number, command in enumerate(changes + others):
+        ordinary = start("read/book", command, stderr=subprocess.STDOUT)
+        printed = ordinary.communicate()[0].replace("read/book", "unread/book")
+
+        before = journal()
+        read = start_unread("unread/book", command)
+        if number < len(changes):
+            wait_until(lambda: journal() != before)
+        else:
+            time.sleep(0.3)
+        run("unread/book", f"bond other{number} --rate 1 --pays annual --matures 2130-01-01")
+        run("unread/book", "trades M")
+        assert read() == (ordinary.returncode, printed), command
+
+
 try:
+    unread_output_holds_nobody_up()
     accrual_piped_into_reports()
 finally:
     for child in started:
