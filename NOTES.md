@@ -17,6 +17,7 @@
 11. Fixing a rate changes no trade and no holding, and nothing about any other bond.
 12. Running the same `rate` command again changes nothing more.
 13. A book whose files show that it has lost entries is never reported on or changed. A sound book, crashed or not, and a whole copy of any age always open.
+14. A command whose output isn't being read never keeps another waiting.
 
 ## Other rules
 Replay works every posting out again. So a change to the day count, the rounding, the coupon dates or the residue could only apply to new bonds, or existing books would no longer open.
@@ -55,6 +56,7 @@ Replay works every posting out again. So a change to the day count, the rounding
 - A report shows the residue in cents, rounded down to four places. A row keeps the face amount and the residue that it was posted with.
 - `postings` shows corrections after its table, in the order they were made, and then the total with them. With none to show it adds nothing. `--from` and `--to` choose them by their date, and `--period` by the period that they correct.
 - `trades` lists a bond's trades, cancelled ones too, by settlement day and then in ASCII order of reference.
+- A command prints when it has finished with the book, so a long `accrue` shows no progress. One that fails partway still prints what it did. One that's killed doesn't, and `postings` shows how far it got.
 - "Today" is the date in the machine's time zone.
 - Adding a bond starts a book in any folder, even a mistyped one. The only sign is a line on standard error.
 - A copy whose journal.end is from after a crash, and whose journal is from before the command that recovered from it, is refused even if no entry was added in between.

@@ -3,6 +3,7 @@
 import bytes
 import error
 import io
+import system
 import tasks
 import server/wal
 import ./books { Book }
@@ -122,12 +123,29 @@ fn save(entry: Entry) {
 // The book after a request, and whether there was anything to do.
 pub data Done { book: Book, has_changed: Bool }
 
+// What server/wal logs while the book is held, such as that it has started one, kept for later.
+pub shared type Messages { pub readonly lines: List<LogLine> }
+
+pub fn Messages.new() -> Messages { Messages { lines: [] } }
+
+Messages is Log {
+  fn line(edit self, line: LogLine) { @lines.push(line) }
+  fn record(edit self, record: system.LogRecord) { @lines.push(record.text()) }
+  fn is_enabled(self, _level: system.LogLevel) -> Bool { true }
+}
+
 // Carries out a request, once other commands have finished with the book. Each entry is reported
 // when it's on disk.
-pub fn carry_out<E>(folder: Path, request: Request, report: fn(Entry) fails E) -> Done {
+pub fn carry_out(
+  folder: Path,
+  request: Request,
+  edit messages: Messages,
+  report: fn(Entry),
+) -> Done {
   // Printing waits for a reader, who may be waiting for the book. That goes for `report` too.
+  // What server/wal logs goes to `messages`.
   claim never uses Stdout
-  claim never uses Log except [lock_book]
+  claim never uses Log except [lock_book, wal.open_existing, wal.run_writer, wal.Wal]
 
   // It journals only what was asked for, so an accrual goes no further than its date.
   claim before save(entry) { request.calls_for(entry) }
@@ -157,24 +175,27 @@ pub fn carry_out<E>(folder: Path, request: Request, report: fn(Entry) fails E) -
 
   // The book changes just before its entry is saved. That's safe because a failure drops the book.
   var book = Book.new(), has_changed = false
-  var log = wal.open_existing(folder, log_name, record => replay_record(edit book, record, _ => {}))
-  log.disable_checkpoints()
+  with Log = edit messages {
+    var log =
+      wal.open_existing(folder, log_name, record => replay_record(edit book, record, _ => {}))
+    log.disable_checkpoints()
 
-  // Unlike a BlockingLog, the writer notes the log's length as it ends, so a copy of the journal
-  // that was cut short is noticed.
-  with wal.Wal = edit log {
-    tasks.cancel_when(
-      () => {
-        // A run that was killed may have left its last entry unsynced.
-        wait_for_disk(wal.last_seq())
-        while entries.advance(edit book, request) is some(entry) {
-          save(entry)
-          report(entry)
-          has_changed = true
-        }
-      },
-      () => wal.run_writer(dump: _ => false, can_replay: _ => false),
-    )
+    // Unlike a BlockingLog, the writer notes the log's length as it ends, so a copy of the journal
+    // that was cut short is noticed.
+    with wal.Wal = edit log {
+      tasks.cancel_when(
+        () => {
+          // A run that was killed may have left its last entry unsynced.
+          wait_for_disk(wal.last_seq())
+          while entries.advance(edit book, request) is some(entry) {
+            save(entry)
+            report(entry)
+            has_changed = true
+          }
+        },
+        () => wal.run_writer(dump: _ => false, can_replay: _ => false),
+      )
+    }
   }
 
   Done { book, has_changed }

@@ -77,10 +77,10 @@ PostingsOptions is cli.Cli {
 claim before wal.write(_) inside journal.save { not wal.write called }
 
 // No change is announced until it's on disk.
-claim before announce(entry) { journal.save(entry) returned _ }
+claim before announcement(entry) { journal.save(entry) returned _ }
 
-fn announce(entry: Entry) {
-  print_line(match entry {
+fn announcement(entry: Entry) -> Text {
+  match entry {
     :bond(name, _) => "added bond {name}"
     :trade(trade) => "booked {trade_line(trade)}"
     :late_trade(trade, corrections) =>
@@ -95,7 +95,7 @@ fn announce(entry: Entry) {
       total = day.postings.sum(((_, posting)) => posting.amount)
       "accrued {day.date}: {total} on {day.postings.size.with_noun("position", "positions")}"
     }
-  })
+  }
 }
 
 fn with_corrections(done: Str, cause: Str, corrections: [Correction]) -> Text {
@@ -106,8 +106,22 @@ fn with_corrections(done: Str, cause: Str, corrections: [Correction]) -> Text {
 
 fn print_line(line: Str) { io.write_stdout("{line}\n") }
 
+fn print_held(messages: journal.Messages, announced: Str) {
+  for line in messages.lines { Log.line(line) }
+  if not announced.is_empty() { io.write_stdout(announced) }
+}
+
+// What was done is printed once the book is free again, even if the rest of the request failed.
 fn change(folder: Path, request: Request) {
-  done = journal.carry_out(folder, request, entry => announce(entry))
+  var messages = journal.Messages.new(), announced = ""
+  done = journal.carry_out(folder, request, edit messages, entry => {
+    announced.add("{announcement(entry)}\n")
+  }) catch e {
+    print_held(messages, announced)
+    fail e
+  }
+
+  print_held(messages, announced)
   if done.has_changed { return }
 
   print_line(match request {

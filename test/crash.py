@@ -11,6 +11,7 @@ import math
 import os
 import random
 import resource
+import select
 import shutil
 import subprocess
 import time
@@ -86,14 +87,22 @@ def random_trades():
     return trades
 
 
+def journal_size():
+    return max(os.path.getsize(f"book/journal.{half}") for half in (0, 1))
+
+
 def accrue_until_killed():
     """Returns the days that the run announced, and whether it got to the end."""
+    size = journal_size()
     with subprocess.Popen([PROGRAM, "accrue", str(LAST)], stdout=subprocess.PIPE, text=True) as child:
-        lines = [child.stdout.readline() for _ in range(rng.randrange(1, 150))]
+        while journal_size() <= size and not select.select([child.stdout], [], [], 0.0005)[0]:
+            pass
+        time.sleep(rng.random() * 0.01)
         child.kill()
-        lines += child.stdout.readlines()
+        lines = child.stdout.readlines()
     assert child.returncode in (0, -9), child.returncode
-    return [line.split()[1] for line in lines if line.startswith("accrued")], child.returncode == 0
+    days = [line.split()[1] for line in lines if line.startswith("accrued") and line.endswith("\n")]
+    return days, child.returncode == 0
 
 
 expected = {"largest": add_position("largest", "100", "annual", date(9999, 12, 31), [(FIRST, 10**14)])}
@@ -103,16 +112,17 @@ for number in range(40):
     name = f"B{number}"
     expected[name] = add_position(name, rate, rng.choice(list(PER_YEAR)), matures, random_trades())
 
-announced, kills = [], 0
+announced, kills, reached = [], 0, set()
 while kills < 40:
     days, has_finished = accrue_until_killed()
     announced += days
     if has_finished:
         break
     kills += 1
+    reached.add(run("postings", "largest", "--from", LAST).splitlines()[0].split()[-1])
 
-run("accrue", LAST)
-assert kills > 0, "no run was killed"
+announced += [line.split()[1] for line in run("accrue", LAST).splitlines() if line.startswith("accrued")]
+assert reached - {"accrued", str(LAST)}, "no run was killed as it posted"
 assert announced == sorted(set(announced)), "a day was announced twice"
 for name, (rows, coupons) in expected.items():
     check_report(name, rows, FIRST, LAST)
