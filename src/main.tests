@@ -1,8 +1,8 @@
 // These tests run the real main on a simulated machine.
 import time
 import server/scenarios {
-  CommandResult, check_all_or_nothing, check_concurrent, main_host, power_loss, read_file_bytes,
-  remove_file, run_command, set_disk_fault, start_command, wait, write_file,
+  CommandResult, HostProcess, check_all_or_nothing, check_concurrent, main_host, power_loss,
+  read_file_bytes, remove_file, run_command, set_disk_fault, start_command, wait, write_file,
 }
 
 // The coupon is 1% of the face amount, on the 15th of each month.
@@ -530,6 +530,27 @@ test "a rate fix and another command at once act as if one ran after the other" 
 test "a command that runs as the book is started never finds it half made" with scenarios {
   other = each(add_a, Step.bond.command, buy_a, "postings A")
   with_tool(() => check_concurrent(add_a, other, reads: read_all))
+}
+
+test "a change gets its turn while reports overlap" with scenarios {
+  with_tool(() => {
+    start_book()
+
+    // A report now takes a second, and one begins every 300 ms.
+    set_disk_fault(:slow(500ms))
+    var reports: List<HostProcess> = [start_command("trades A")]
+    wait(300ms)
+    sale = start_command(Step.sale.command)
+    for _ in 0..30 {
+      wait(300ms)
+      reports.push(start_command("trades A"))
+    }
+
+    expect sale.exit_code() == 0
+    for number, report in reports {
+      expect report.wait_for_exit(1m) == 0 and report.stdout().contains("t3") == (number > 0)
+    }
+  })
 }
 
 test "whatever fails, a day is posted for all positions or for none" with scenarios {
