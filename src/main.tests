@@ -553,6 +553,67 @@ test "a change gets its turn while reports overlap" with scenarios {
   })
 }
 
+type Arrival = change | report | killed_change | killed_report
+type Arrivals = List<Arrival> where it.size <= 8
+
+fn numbered_buy(number: Int) -> Text { "buy A 1 --settles 2020-06-01 --ref n{number}" }
+
+test "commands take their turns in the order they came, and a killed one blocks nothing" (
+  first_is_report: Bool,
+  arrivals: Arrivals,
+) with scenarios {
+  set_time_limit(120s)
+  with_tool(() => {
+    start_book()
+    var listed = output("trades A")
+
+    // The first command has the book until all the others have come.
+    set_disk_fault(:slow(500ms))
+    var waiting: List<(HostProcess, Text)> = []
+    first = start_command(if first_is_report { "trades A" } else { Step.bond.command })
+    for number, arrival in arrivals {
+      wait(50ms)
+      is_change = arrival is :change | :killed_change
+      command = start_command(if is_change { numbered_buy(number) } else { "trades A" })
+      wait(50ms)
+      trade = "n{number}: buy 1.00 of A, settling 2020-06-01\n"
+      match arrival {
+        :change => {
+          waiting.push((command, "booked {trade}"))
+          listed.add(trade)
+        }
+        :report => waiting.push((command, listed))
+        :killed_change | :killed_report => command.signal(:kill)
+      }
+    }
+
+    expect first.wait_for_exit(1m) == 0
+    for (command, expected) in waiting {
+      expect command.wait_for_exit(1m) == 0 and command.stdout() == expected
+    }
+
+    // Nothing is left to hold up the next command, or to clutter the folder.
+    set_disk_fault(:ok)
+    expect start_command("trades A").wait_for_exit(100ms) == 0
+    expect main_host().run_function(() => io.list_names("book")) == book_files
+  })
+}
+
+test "reports run side by side, even after waiting for a change" with scenarios {
+  with_tool(() => {
+    start_book()
+    set_disk_fault(:slow(500ms))
+    sale = start_command(Step.sale.command)
+    wait(100ms)
+    reports = List.filled_by(8, _ => start_command("trades A"))
+    expect sale.wait_for_exit(1m) == 0
+
+    // Each takes a second.
+    wait(1.5s)
+    expect reports.all(report => report.exit_code() == 0)
+  })
+}
+
 test "whatever fails, a day is posted for all positions or for none" with scenarios {
   with_tool(() => {
     start_book()

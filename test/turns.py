@@ -1,11 +1,15 @@
 #!/usr/bin/env python3
 """Runs commands at once on the built program, to see that none is kept from its turn.
 
-The simulated machine has no pipe that fills up.
+The simulated machine has no pipe that fills up, and can't suspend a process.
 """
+import fcntl
 import os
+import signal
 import subprocess
+import threading
 import time
+from concurrent.futures import ThreadPoolExecutor
 from contextlib import suppress
 from datetime import date, timedelta
 from pathlib import Path
@@ -107,7 +111,52 @@ def unread_output_holds_nobody_up():
         assert read() == (ordinary.returncode, printed), command
 
 
+def stalled_waiter_holds_nobody_up():
+    """One command is suspended as it waits, and another is stuck saying that it's waiting."""
+    run("stalled", ADD_M)
+    folder = os.open("stalled", os.O_RDONLY)
+    fcntl.flock(folder, fcntl.LOCK_EX)
+    read = start_unread("stalled", "buy M 1 --settles 2022-01-01 --ref unread")
+    suspended = start("stalled", "buy M 1 --settles 2022-01-02 --ref suspended")
+    time.sleep(2)
+    suspended.send_signal(signal.SIGSTOP)
+    time.sleep(12)
+    os.close(folder)
+
+    assert run("stalled", "trades M") == ""
+    suspended.send_signal(signal.SIGCONT)
+    finish(suspended)
+    code, printed = read()
+    assert code == 0 and printed.startswith("waiting for the lock on stalled/"), printed
+    assert len(run("stalled", "trades M").splitlines()) == 2
+
+
+def change_among_endless_reports():
+    run("busy", ADD_M)
+    run("busy", "buy M 1000000 --settles 1000-01-01 --ref t1")
+    run("busy", "accrue 1010-01-01")
+    has_ended = threading.Event()
+
+    def report_again_and_again():
+        while not has_ended.is_set():
+            run("busy", "postings M --from 1010-01-01")
+
+    with ThreadPoolExecutor(8) as pool:
+        loops = [pool.submit(report_again_and_again) for _ in range(8)]
+        try:
+            for number in range(10):
+                time.sleep(0.1)
+                run("busy", f"buy M 1 --settles 2022-01-01 --ref n{number}")
+        finally:
+            has_ended.set()
+    for loop in loops:
+        loop.result()
+    assert sorted(os.listdir("busy")) == ["journal.0", "journal.1", "journal.end"]
+
+
 try:
+    stalled_waiter_holds_nobody_up()
+    change_among_endless_reports()
     unread_output_holds_nobody_up()
     accrual_piped_into_reports()
 finally:
