@@ -18,6 +18,7 @@
 12. Running the same `rate` command again changes nothing more.
 13. A book whose files show that it has lost entries is never reported on or changed. A sound book, crashed or not, and a whole copy of any age always open.
 14. A command whose output isn't being read never keeps another waiting.
+15. Commands that run at once each get their turn, and give what they would have given one after another. A report that begins after a change has started waiting doesn't hold it up, reports run side by side, and a command that's killed while it waits blocks nothing.
 
 ## Other rules
 Replay works every posting out again. So a change to the day count, the rounding, the coupon dates or the residue could only apply to new bonds, or existing books would no longer open.
@@ -57,6 +58,9 @@ Replay works every posting out again. So a change to the day count, the rounding
 - `postings` shows corrections after its table, in the order they were made, and then the total with them. With none to show it adds nothing. `--from` and `--to` choose them by their date, and `--period` by the period that they correct.
 - `trades` lists a bond's trades, cancelled ones too, by settlement day and then in ASCII order of reference.
 - A command prints when it has finished with the book, so a long `accrue` shows no progress. One that fails partway still prints what it did. One that's killed doesn't, and `postings` shows how far it got.
+- Commands are served in the order that they began, so a report also waits for the changes that came before it. After 10 seconds a command says, once, that it's waiting.
+- A command that has to wait keeps a ticket, `journal.waiting.…`, in the book's folder until its turn. It holds no data and needn't be backed up, and the next command removes a killed one's. A command that can't make one, as on a full disk, still waits for those ahead of it, but later ones may pass it.
+- A waiting command that's suspended, or is stuck saying that it's waiting, is passed after 3 seconds.
 - "Today" is the date in the machine's time zone.
 - Adding a bond starts a book in any folder, even a mistyped one. The only sign is a line on standard error.
 - A copy whose journal.end is from after a crash, and whose journal is from before the command that recovered from it, is refused even if no entry was added in between.

@@ -4,5 +4,5 @@ stet 55 sha384:26ddffcae810c9e652173bd82c143449b901fbec22662ef3d37be99e9c436ea6b
 limits src/main.stet
   may edit $--book, book
   may read /etc/localtime, /usr/share/zoneinfo
-  only src/journal may use files except files.read
-  only src/journal, src/main may use files.read
+  only src/journal, src/turns may use files except files.read
+  only src/journal, src/main, src/turns may use files.read

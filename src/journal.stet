@@ -9,6 +9,7 @@ import server/wal
 import ./books { Book }
 import ./editions
 import ./entries { Entry, Request }
+import ./turns
 
 const log_name = "journal"
 
@@ -28,7 +29,7 @@ fn replay_record(edit book: Book, record: [u8], visit: fn(Entry)) -> Bool {
 fn lock_book(folder: Path, shared: Bool = false, may_start: Bool = false) -> io.Lock {
   if may_start { io.make_folders(folder) }
   if not io.exists(folder) { fail no_book(folder) }
-  lock = io.lock("{folder}/", shared: shared)
+  lock = turns.wait_for_turn(folder, shared)
 
   // Both halves are made before either is written to, and the note of the end comes after that.
   sizes = [0, 1].map(half => io.stat("{folder}/{log_name}.{half}")?.size)

@@ -614,6 +614,20 @@ test "reports run side by side, even after waiting for a change" with scenarios 
   })
 }
 
+test "a report that can't make a ticket still waits its turn" with scenarios {
+  with_tool(() => {
+    start_book()
+    lock = main_host().run_function(() => io.lock("book/"))
+    set_disk_fault(:full)
+    report = start_command("trades A")
+    expect report.wait_for_exit(11s) is none
+    expect report.stderr().starts_with("waiting for the lock on book/")
+
+    _ = take lock
+    expect report.wait_for_exit(1s) == 0 and report.stdout().starts_with("t1: ")
+  })
+}
+
 test "whatever fails, a day is posted for all positions or for none" with scenarios {
   with_tool(() => {
     start_book()
