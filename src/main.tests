@@ -62,6 +62,33 @@ test "a value that's out of range is a usage error" with scenarios {
   })
 }
 
+// Expects a wrong command line, whose message names this operand or option.
+fn expect_wrong(command: Str, named: Str) {
+  before = files_in("book")
+  ran = run_command(command)
+  expect ran.exit_code == 2 and ran.stdout == "" and ran.stderr.contains(named)
+  expect files_in("book") == before
+}
+
+test "a face amount that could be misread is a usage error" with scenarios {
+  side = each("buy", "sell")
+  with_tool(() => {
+    expect output(add_m("6")) == "added bond M\n"
+    for face in ["100.000", "1.23457E+06", "+5", ".5", "5.", "100,000", "' 5'", "''", "-.5", "５"] {
+      expect_wrong("{side} M {face} --settles 2025-02-01 --ref t1", "FACE")
+    }
+
+    expect output("buy M 100000.5 --settles 2025-02-01 --ref t1")
+      == "booked t1: buy 100000.50 of M, settling 2025-02-01\n"
+    expect output("trades M") == "t1: buy 100000.50 of M, settling 2025-02-01\n"
+
+    // A rate can still be written in those ways.
+    for rate in ["6.000", "+6", "6.", ".6E+1"] {
+      expect output("rate M {rate}") == "M already pays 6%\n"
+    }
+  })
+}
+
 test "accrue catches up on the days that are due, and closes them" with scenarios {
   with_tool(() => {
     for command in [add_a, buy_a] { _ = output(command) }
