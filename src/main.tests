@@ -89,6 +89,50 @@ test "a face amount that could be misread is a usage error" with scenarios {
   })
 }
 
+// The cents that this spells, if it's digits, and then perhaps a point and one or two more.
+fn plain_cents(text: Str) -> Int? {
+  var cents = 0, places: Int? = none
+  for at, c in text.bytes {
+    if c == '.' and at > 0 and places is none {
+      places = 0
+    } else {
+      cents = cents * 10 + Int(try c.to_digit(10))
+      places = places.map(count => count + 1)
+    }
+  }
+
+  match places {
+    none => cents * 100
+    some(1) => cents * 10
+    some(2) => cents
+    else => none
+  }
+}
+
+test "of all short spellings, just the plain ones are booked, and for what they say"
+    with scenarios {
+  set_time_limit(120s)
+  (side, first) = (each("buy", "sell"), each("0", "7", ".", "+", "e"))
+  var faces: List<Text> = [first], at = 0
+  while faces[at].size < 5 {
+    for next in ["0", "7", ".", "e"] { faces.push(faces[at] + next) }
+    at += 1
+  }
+
+  with_tool(() => {
+    for command in [add_a, "buy A 100000000 --settles 2020-04-15 --ref t1"] { _ = output(command) }
+    for face in faces {
+      command = "{side} A {face} --settles 2020-04-15 --ref {face}"
+      if plain_cents(face) is some(cents) and cents > 0 {
+        amount = "{cents / 100}.{(cents % 100).zero_pad(2)}"
+        expect output(command) == "booked {face}: {side} {amount} of A, settling 2020-04-15\n"
+      } else {
+        expect_wrong(command, "FACE")
+      }
+    }
+  })
+}
+
 test "accrue catches up on the days that are due, and closes them" with scenarios {
   with_tool(() => {
     for command in [add_a, buy_a] { _ = output(command) }
