@@ -11,7 +11,7 @@ import ./bonds { Frequency, Terms }
 import ./books { Name, Refusal, Side, Trade, TradedFace }
 import ./entries { Entry, Request }
 import ./journal
-import ./money { Rate }
+import ./money { Money, Rate }
 import ./positions { Correction }
 import ./statements { History, Span, cause_of, correction_line, percent, trade_line, trade_list }
 
@@ -22,14 +22,36 @@ data Options {
 }
 
 type Command =
-  | bond(name: Name, BondOptions)                     // add a bond's terms
-  | rate(bond: Name, percent: Rate)                   // fix a mistyped rate, and post corrections
-  | buy(bond: Name, face: TradedFace, TradeOptions)   // book a purchase
-  | sell(bond: Name, face: TradedFace, TradeOptions)  // book a sale
-  | cancel(ref: Name, CancelOptions)                  // take a trade out of the holdings
-  | accrue(through: Date, AccrueOptions)              // accrue each day that's due, up to this date
-  | postings(bond: Name, PostingsOptions)             // print a position's postings and corrections
-  | trades(bond: Name)                                // list a bond's trades
+  | bond(name: Name, BondOptions)                    // add a bond's terms
+  | rate(bond: Name, percent: Rate)                  // fix a mistyped rate, and post corrections
+  | buy(bond: Name, face: PlainFace, TradeOptions)   // book a purchase
+  | sell(bond: Name, face: PlainFace, TradeOptions)  // book a sale
+  | cancel(ref: Name, CancelOptions)                 // take a trade out of the holdings
+  | accrue(through: Date, AccrueOptions)             // accrue each day that's due, up to this date
+  | postings(bond: Name, PostingsOptions)            // print a position's postings and corrections
+  | trades(bond: Name)                               // list a bond's trades
+
+// A face amount as it has to be typed. A Decimal would also read 100.000 and 1.23457E+06, which are
+// likely to stand for some other amount.
+type PlainFace { amount: TradedFace }
+
+PlainFace is Shown {
+  fn text(self) -> Text { "{@amount}" }
+}
+
+PlainFace is FromText {
+  misfit =
+    "must be digits with at most 2 decimal places, as in 0.50, above 0 and up to one trillion"
+
+  fn read(text: Str) -> PlainFace? {
+    (whole, fraction) = text.cut('.')
+    if not is_digits(whole) { return none }
+    if fraction is some(places) and not (is_digits(places) and places.size <= 2) { return none }
+    PlainFace { amount: try TradedFace.of(try Money.read(text)) }
+  }
+}
+
+fn is_digits(text: Str) -> Bool { text.size > 0 and text.bytes.all(c => c.is_digit()) }
 
 data BondOptions {
   rate: Rate,       // the yearly rate, in percent
@@ -134,8 +156,15 @@ fn change(folder: Path, request: Request) {
   })
 }
 
-fn book_trade(folder: Path, side: Side, bond: Name, face: TradedFace, options: TradeOptions) {
-  trade = Trade { reference: options.reference, bond, side, face, settles: options.settles }
+fn book_trade(folder: Path, side: Side, bond: Name, face: PlainFace, options: TradeOptions) {
+  trade = Trade {
+    reference: options.reference,
+    bond,
+    side,
+    face: face.amount,
+    settles: options.settles,
+  }
+
   change(folder, :add_trade(trade, options.late))
 }
 
