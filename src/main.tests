@@ -133,6 +133,38 @@ test "of all short spellings, just the plain ones are booked, and for what they 
   })
 }
 
+test "an option that's given twice is a usage error" with scenarios {
+  with_tool(() => {
+    expect output(add_m("6")) == "added bond M\n"
+    expect_wrong("buy M 1 --settles 2025-02-01 --settles 2025-03-01 --ref z", "--settles")
+    expect_wrong("bond N --rate 4.25 --rate=4.52 --pays monthly --matures 2030-01-01", "--rate")
+    expect_wrong("--book book trades M --book book", "--book")
+
+    // Every option of every command, with the same value each time.
+    for (command, options) in [
+      ("bond N", "--rate=1 --pays=annual --matures=2030-01-01"),
+      ("rate M 5", ""),
+      ("buy M 1", "--settles=2025-02-01 --ref=z --late"),
+      ("sell M 1", "--settles=2025-02-01 --ref=y --late"),
+      ("cancel y", "--late"),
+      ("accrue 2025-02-01", "--ahead"),
+      ("postings M", "--from=2025-02-01 --to=2025-02-01"),
+      ("postings M", "--period=2025-02-01"),
+      ("trades M", ""),
+    ] {
+      once = "--book=book {command} {options}"
+      for option in "--book=book {options}".words() {
+        for again in ["{option}", option.replace("=", " ")] {
+          expect_wrong("{once} {again}", "{option.cut('=').0} was given twice")
+        }
+      }
+
+      expect_wrong("--book other {once}", "--book was given twice")
+      _ = output(once)
+    }
+  })
+}
+
 test "accrue catches up on the days that are due, and closes them" with scenarios {
   with_tool(() => {
     for command in [add_a, buy_a] { _ = output(command) }
