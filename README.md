@@ -38,6 +38,7 @@ Build it with `stet build -o tmp/accrual`, and put that program on your PATH.
     correction 2026-05-17 for rate 4.52%, period from 2026-05-15: 14.68
 
 - A face amount is digits, and then perhaps a point and one or two more, as in `100000` or `99.5`. `100.000`, `1.2E+06` and `+5` are refused.
+- No option may be given twice, even with the same value.
 - `accrue DATE` accrues every day that's still due, up to that date. Those days never reopen, so a date after today needs `--ahead`.
 - `buy`, `sell` and `cancel` need `--late` if the trade settles on or before the last accrued day. They then post a correction for each coupon period whose total is now wrong, dated the first open day.
 - `rate BOND PERCENT` gives a bond the rate that it should have had all along. It's for typing slips, and not for coupons that step up or float. Days that were accrued at the wrong rate keep their postings, and their periods get corrections in the same way, with no need for `--late`.

@@ -214,6 +214,21 @@ fn run(folder: Path, command: Command) {
   }
 }
 
+// Reads the command line. std/cli can reject a repeated value but not a repeated flag, so repeats
+// are found here. Before `--`, a word that starts with two dashes is always an option.
+fn read_options() -> Options {
+  var given = Set<Text>()
+  for word in Env.args() {
+    if word == "--" { break }
+    (name, _) = word.cut('=')
+    if name.starts_with("--") and not given.add(name) {
+      fail cli.invalid("accrual", "{system.unquoted_line(name)} was given twice")
+    }
+  }
+
+  cli.read<Options>("accrual", prints_help: false)
+}
+
 // Prints the help, or what's wrong with the command line, and returns the exit code.
 fn report_usage(reason: cli.Error) -> u8 {
   code = cli.report(reason)
@@ -222,7 +237,7 @@ fn report_usage(reason: cli.Error) -> u8 {
 }
 
 fn main() -> u8 {
-  options = cli.read<Options>("accrual", prints_help: false) catch e { return report_usage(e) }
+  options = read_options() catch e { return report_usage(e) }
   run(options.book?.path() else "book", options.command) catch e {
     return match e {
       Refusal(refusal) => io.report(1, "accrual: {system.unquoted_line(refusal.message)}")

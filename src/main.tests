@@ -162,6 +162,11 @@ test "an option that's given twice is a usage error" with scenarios {
       expect_wrong("--book other {once}", "--book was given twice")
       _ = output(once)
     }
+
+    // A name that looks like an option isn't one.
+    _ = output("bond --rate=1 --pays=annual --matures=2030-01-01 -- --late")
+    expect output("buy --late --ref=--late --settles=2025-02-02 -- --late 1")
+      == "booked --late: buy 1.00 of --late, settling 2025-02-02\n"
   })
 }
 
