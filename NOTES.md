@@ -1,14 +1,14 @@
 # Notes
 
 ## Open questions
-- **Is this how you want days that were accrued at a wrong rate put right?** The ticket doesn't say. Rules 1 and 9 leave only corrections, so `rate` posts them as a late trade does, and prints them after its own line, as `correction 2025-02-03 for rate 4.25%, period from 2025-01-01: -14.52`. It takes no `--late`.
+None.
 
 ## Rules that must always hold
 1. If I hold the same face amount for a whole coupon period, its daily postings and its corrections add up to exactly the coupon on that amount.
 2. The residue that's carried is never negative and is always below one cent, and none of it is lost.
 3. No position is accrued twice for the same day, and no day is skipped, even if I repeat the run after a crash. A day that has been accrued never reopens.
 4. Replaying the journal gives back every posting and correction to the cent, even if an earlier version wrote it.
-5. What the command told me it had booked, cancelled, fixed or posted is still there after a crash.
+5. Nothing is announced before it's safe on disk, so what the command told me it had booked, cancelled, fixed or posted is still there after a crash.
 6. A trade that I send again isn't booked twice, even if it has been cancelled since.
 7. I can't sell more than I hold, or cancel a purchase that a sale needs.
 8. After any late trades, cancellations and rate fixes, each period's postings and corrections together, and the carried residue, are exactly what booking the standing trades on time would have given, had the bond always had its present rate.

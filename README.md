@@ -51,6 +51,7 @@ Build it with `stet build -o tmp/accrual`, and put that program on your PATH.
   - The entries came from a run that crashed, and no command has changed the book since.
   - Both journal.0 and journal.1 are cut to a few bytes, and journal.end is lost. That looks like a book that's just been started.
   - The copy has had changes of its own. Its files may then pass for those of a book that went further, so never mix the files of two books.
+- Commands that run at once take turns, in the order that they began, and reports run side by side. A command prints only after its turn, so its output can be piped into other commands on the same book.
 - **After a crash or a failure, run the same command again.** Nothing is done twice: `--ref` identifies a trade, and a day is only accrued once. A repeat doesn't print its corrections again, but `postings` shows them.
 - The exit code is 1 if the book refuses a request, 2 for a wrong command line, and 3 for any other failure, such as a full disk, a damaged journal or output that can't be written. A change may have been made even so. A report that's piped to `head` ends quietly, as other commands do.
 
@@ -73,7 +74,7 @@ Of the book in memory, after any bonds, trades, cancellations, rate fixes and da
 
 Of the journal, which has one entry for each bond, trade, cancellation, rate fix and day:
 - **Saving.** A change that succeeds has done all that was asked, and has saved each of its entries once, and nothing else. Corrections are in the same entry as what caused them. An accrual reaches its date, unless no standing trade settles by then, and goes no further.
-- **Announcing.** A command that changes the book announces each entry only once it's on disk. It also waits until the earlier entries are on disk before it checks the request against the book.
+- **Announcing.** A command that changes the book announces each entry only once it's on disk. It also waits until the earlier entries are on disk before it checks the request against the book. The code that holds the book never writes to standard output.
 - **Replay.** An entry reads back as it was written, and replaying it on the book as it stood makes the very same change.
 - **A wrong journal.** Replay rejects:
   - a record that isn't an entry
@@ -88,10 +89,11 @@ The proofs don't cover the command line, the printed text, or the reports `posti
 Replay works out every posting and correction again, and the command stops if one differs from the journal's. Amounts, rates, names and dates are checked as they're read.
 
 ## What's only tested
-- That the command line becomes the right request, that a refusal gives the right reason, and that a date after today needs `--ahead`.
+- That the command line becomes the right request, that an odd face amount or a repeated option is refused, that a refusal gives the right reason, and that a date after today needs `--ahead`.
 - That a fair command succeeds, that it works on the book that replay made, and that it stops if replay rejects a record.
 - That a report shows only what's on disk, that it has the right rows, corrections and totals, for a range or a period, that the report for a range of accrued dates never changes, and that `trades` is complete and in order. The book and its reports are compared with a plain model, which has each frequency, a leap day and the largest position, and the built program's reports with exact fractions.
-- That the files survive a kill, a power loss and a failing disk, that damage and bad copies are noticed as described above, and that commands which run at once take turns. These run on a simulated machine, and test/crash.py also kills the real program.
+- That the files survive a kill, a power loss and a failing disk, and that damage and bad copies are noticed as described above, including copies that mix files of different ages. These run on a simulated machine, and test/crash.py also kills the real program.
+- That commands which run at once take turns in order, and that one which is killed or suspended as it waits, or whose output or messages aren't being read, doesn't keep the others from theirs. test/turns.py tries the real program, with real pipes.
 - That a book with 2,000 late changes and 50 rate fixes opens quickly (test/crash.py), and that the largest trade, or a fix of its rate, can be 10,000 years late (test/largest_correction.py).
 - That a command fails if its output is lost (test/lost_output.py).
 - That a book from an earlier version still opens, goes on and takes corrections. src/golden has one from January 2027.
