@@ -47,7 +47,7 @@ Build it with `stet build -o tmp/accrual`, and put that program on your PATH.
 - The book is in the folder `book`, or the one that `--book` names. To back it up, copy the whole folder while no command is running, and check that the copy is complete.
 - A book that has lost journal.0 or journal.1, whose entries are damaged or cut short, or whose journal is older than its journal.end, is refused and left as it is, however many crashes it has had. Copy it again, or restore a backup.
 - Only journal.end says how much the journal should have, and a command writes that as it ends. So the files can't show that entries are missing in these cases:
-  - journal.end is lost, damaged or out of date too, as it may be after a power cut. A copy that wasn't refreshed, or only in the file that holds no entries, is just an older book.
+  - journal.end is lost, damaged or out of date too, as it may be after a power cut. If it's as old as the journal, the copy looks like a whole one from that time.
   - The entries came from a run that crashed, and no command has changed the book since.
   - Both journal.0 and journal.1 are cut to a few bytes, and journal.end is lost. That looks like a book that's just been started.
   - The copy has had changes of its own. Its files may then pass for those of a book that went further, so never mix the files of two books.
