@@ -244,11 +244,18 @@ test "postings refuses what it can't show" with scenarios {
   })
 }
 
-// A purchase, accrued across a coupon date.
-fn start_m() {
-  expect output("bond M --rate 6 --pays monthly --matures 2030-01-01") == "added bond M\n"
+fn add_m(rate: Str) -> Text { "bond M --rate {rate} --pays monthly --matures 2030-01-01" }
+
+// A bond at this rate, and a purchase of it.
+fn start_m(rate: Str) {
+  expect output(add_m(rate)) == "added bond M\n"
   expect output("buy M 1000000 --settles 2025-01-30 --ref t1")
     == "booked t1: buy 1000000.00 of M, settling 2025-01-30\n"
+}
+
+// That purchase, accrued across a coupon date.
+fn start_accrued_m() {
+  start_m("6")
   expect output("accrue 2025-02-02") == """
     accrued 2025-01-30: 161.29 on 1 position
     accrued 2025-01-31: 161.29 on 1 position
@@ -262,7 +269,7 @@ const buy_m = "buy M 500000 --settles 2025-01-01 --ref t2"
 
 test "a late trade needs --late, and prints its corrections once" with scenarios {
   with_tool(() => {
-    start_m()
+    start_accrued_m()
     expect run_command(buy_m) == refused(needs_late)
     expect output("{buy_m} --late") == """
       booked t2: buy 500000.00 of M, settling 2025-01-01
@@ -279,7 +286,7 @@ test "a late trade needs --late, and prints its corrections once" with scenarios
 test "a correction is shown with its period, and leaves a closed month's report as it was"
     with scenarios {
   with_tool(() => {
-    start_m()
+    start_accrued_m()
     _ = output("bond N --rate 6 --pays monthly --matures 2030-01-01")
     reports = [
       "postings M --to 2025-01-31",
@@ -311,7 +318,7 @@ test "a correction is shown with its period, and leaves a closed month's report 
 
 test "--late lifts no other check, and makes no difference on an open day" with scenarios {
   with_tool(() => {
-    start_m()
+    start_accrued_m()
     for (command, message) in [
       (
         "sell M 1 --settles 2025-01-29 --ref t2",
@@ -334,7 +341,7 @@ test "--late lifts no other check, and makes no difference on an open day" with 
 
 test "a late trade and a cancellation put each period right" with scenarios {
   with_tool(() => {
-    start_m()
+    start_accrued_m()
     _ = output("{buy_m} --late")
     expect run_command("cancel t1") == refused(needs_late)
     expect output("cancel t1 --late") == """
@@ -375,7 +382,7 @@ test "a late trade and a cancellation put each period right" with scenarios {
 
 test "a cancelled reference stays taken, and no repeat needs --late" with scenarios {
   with_tool(() => {
-    start_m()
+    start_accrued_m()
     _ = output("cancel t1 --late")
     report = output("postings M")
 
@@ -430,7 +437,7 @@ test "accrual begins at the earliest trade that still stands" with scenarios {
 
 test "trades lists a bond's trades by day and then by reference" with scenarios {
   with_tool(() => {
-    start_m()
+    start_accrued_m()
     _ = output(add_a)
     expect output("trades A") == ""
     expect run_command("trades B") == refused("that bond isn't in the book")
@@ -470,19 +477,11 @@ test "a correction is dated after the last accrued day, even past maturity" with
   })
 }
 
-fn add_m(rate: Str) -> Text { "bond M --rate {rate} --pays monthly --matures 2030-01-01" }
-
 const other_terms = "that bond is already in the book, with other terms"
-
-fn start_mistyped_m() {
-  expect output(add_m("4.52")) == "added bond M\n"
-  expect output("buy M 1000000 --settles 2025-01-30 --ref t1")
-    == "booked t1: buy 1000000.00 of M, settling 2025-01-30\n"
-}
 
 test "a rate that's fixed at once is the one that's accrued" with scenarios {
   with_tool(() => {
-    start_mistyped_m()
+    start_m("4.52")
     expect output("rate M 4.250") == "M now pays 4.25%, not 4.52%\n"
     expect output("rate M 4.25") == "M already pays 4.25%\n"
     expect run_command(add_m("4.52")) == refused(other_terms)
@@ -509,7 +508,7 @@ test "a rate that's fixed at once is the one that's accrued" with scenarios {
 
 test "a rate that's fixed later leaves the postings, and corrects each period once" with scenarios {
   with_tool(() => {
-    start_mistyped_m()
+    start_m("4.52")
     _ = output("accrue 2025-02-01")
     expect output("rate M 4.25") == """
       M now pays 4.25%, not 4.52%
@@ -542,7 +541,7 @@ test "a rate that's fixed later leaves the postings, and corrects each period on
 
 test "a rate can be fixed again and again, and no trade or other bond changes" with scenarios {
   with_tool(() => {
-    start_mistyped_m()
+    start_m("4.52")
     for command in [
       add_a,
       "buy A 1000 --settles 2025-01-30 --ref t2",
@@ -568,7 +567,7 @@ test "a rate can be fixed again and again, and no trade or other bond changes" w
 
 test "a rate that's out of range is a usage error" with scenarios {
   with_tool(() => {
-    start_mistyped_m()
+    start_m("4.52")
     for rate in ["-1", "100.000001", "4.2500001", "4.25%", "four", "", "4.25 4.5"] {
       ran = run_command("rate M {rate}")
       expect ran.exit_code == 2 and ran.stdout == ""
@@ -591,52 +590,46 @@ fn start_book() {
   }
 }
 
-const read_all: List<Text> = ["postings A", "postings B", "postings C"]
+const read_all: List<Text> = ["postings A", "postings B", "postings C", "trades A"]
 
-// Commands on that book, each of which makes one change at most.
-table Step   | command: Str {
-  bond       | "bond C --rate 1 --pays annual --matures 2030-05-15"
-  sale       | "sell A 600 --settles 2020-05-14 --ref t3"
-  rival_sale | "sell A 700 --settles 2020-05-14 --ref t4"
-  accrual    | "accrue 2020-05-14"
-  report     | "postings A"
+// Commands on that book, each of which makes one change at most. The book can't meet both sales,
+// and the late sale needs the purchase that's cancelled.
+table Action        | command: Str {
+  new_bond          | "bond C --rate 1 --pays annual --matures 2030-05-15"
+  same_bond         | add_a
+  purchase          | "buy A 3000 --settles 2020-05-14 --ref t3"
+  sale              | "sell A 600 --settles 2020-05-14 --ref t3"
+  rival_sale        | "sell A 700 --settles 2020-05-14 --ref t4"
+  late_sale         | "sell A 600 --settles 2020-05-13 --ref t3 --late"
+  late_cancellation | "cancel t1 --late"
+  rate_fix          | "rate A 6"
+  rival_rate_fix    | "rate A 9"
+  accrual           | "accrue 2020-05-14"
+  report            | "postings A"
 }
+
+// Each of the first actions, with each of the second.
+fn pairs_of(firsts: [Action], seconds: [Action]) -> List<(Action, Action)> {
+  firsts.flat_map(first => seconds.map(second => (first, second)))
+}
+
+const everyday: List<Action> = [:new_bond, :sale, :rival_sale, :accrual, :report]
+
+const pairs_at_once = pairs_of(everyday, everyday)
+  + pairs_of([:late_sale, :late_cancellation], [:late_sale, :late_cancellation, :accrual])
+  + pairs_of([:rate_fix], [:rate_fix, :rival_rate_fix, :same_bond, :late_sale, :accrual])
 
 test "two commands at once act as if one ran after the other" with scenarios {
   set_time_limit(120s)
-  (first, second) = (each(Step.all), each(Step.all))
+  (first, second) = each(pairs_at_once)
   with_tool(() => {
     start_book()
     check_concurrent(first.command, second.command, reads: read_all)
   })
 }
 
-// Late changes to that book. The sale needs the purchase that's cancelled.
-const late_sale = "sell A 600 --settles 2020-05-13 --ref t3 --late"
-const late_cancellation = "cancel t1 --late"
-const rate_fix = "rate A 6"
-
-test "a late change and another command at once act as if one ran after the other" with scenarios {
-  set_time_limit(120s)
-  first = each(late_sale, late_cancellation)
-  second = each(late_sale, late_cancellation, Step.accrual.command)
-  with_tool(() => {
-    start_book()
-    check_concurrent(first, second, reads: ["postings A", "trades A"])
-  })
-}
-
-test "a rate fix and another command at once act as if one ran after the other" with scenarios {
-  set_time_limit(120s)
-  other = each(rate_fix, "rate A 9", add_a, late_sale, Step.accrual.command)
-  with_tool(() => {
-    start_book()
-    check_concurrent(rate_fix, other, reads: ["postings A"])
-  })
-}
-
 test "a command that runs as the book is started never finds it half made" with scenarios {
-  other = each(add_a, Step.bond.command, buy_a, "postings A")
+  other = each(add_a, Action.new_bond.command, buy_a, "postings A")
   with_tool(() => check_concurrent(add_a, other, reads: read_all))
 }
 
@@ -648,7 +641,7 @@ test "a change gets its turn while reports overlap" with scenarios {
     set_disk_fault(:slow(500ms))
     var reports: List<HostProcess> = [start_command("trades A")]
     wait(300ms)
-    sale = start_command(Step.sale.command)
+    sale = start_command(Action.sale.command)
     for _ in 0..30 {
       wait(300ms)
       reports.push(start_command("trades A"))
@@ -678,7 +671,7 @@ test "commands take their turns in the order they came, and a killed one blocks 
     // The first command has the book until all the others have come.
     set_disk_fault(:slow(500ms))
     var waiting: List<(HostProcess, Text)> = []
-    first = start_command(if first_is_report { "trades A" } else { Step.bond.command })
+    first = start_command(if first_is_report { "trades A" } else { Action.new_bond.command })
     for number, arrival in arrivals {
       wait(50ms)
       is_change = arrival is :change | :killed_change
@@ -711,7 +704,7 @@ test "reports run side by side, even after waiting for a change" with scenarios 
   with_tool(() => {
     start_book()
     set_disk_fault(:slow(500ms))
-    sale = start_command(Step.sale.command)
+    sale = start_command(Action.sale.command)
     wait(100ms)
     reports = List.filled_by(8, _ => start_command("trades A"))
     expect sale.wait_for_exit(1m) == 0
@@ -741,7 +734,9 @@ test "whatever fails, a day is posted for all positions or for none" with scenar
     start_book()
 
     // journal.end only says how long the log is at least, so it may lag after a failure.
-    check_all_or_nothing("accrue 2020-05-14", reads: read_all, ignored_files: ["book/journal.end"])
+    check_all_or_nothing(Action.accrual.command, reads: read_all, ignored_files: [
+      "book/journal.end",
+    ])
   })
 }
 
@@ -773,44 +768,43 @@ fn posted(bond: Str) -> List<Text> {
 test "whatever fails, a trade that's sent again is booked once" with scenarios {
   with_tool(() => {
     start_book()
-    purchase = "buy A 3000 --settles 2020-05-14 --ref t3"
-    interrupted = simulate(() => run_command(purchase))
+    interrupted = simulate(() => run_command(Action.purchase.command))
     if each(true, false) { power_loss() }
 
-    again = output(purchase)
+    again = output(Action.purchase.command)
     if interrupted.stdout != "" { expect again == "t3 is already booked\n" }
     power_loss()
 
-    _ = output("accrue 2020-05-14")
+    _ = output(Action.accrual.command)
     expect posted("A") == ["0.33", "0.33", "1.34"]
   })
 }
 
 test "whatever fails, a late change has all of its corrections or isn't made" with scenarios {
-  command = each(late_sale, late_cancellation, rate_fix)
+  action = each(Action.late_sale, :late_cancellation, :rate_fix)
   with_tool(() => {
     start_book()
     _ = output("accrue 2020-05-16")
-    check_all_or_nothing(command, reads: ["postings A", "trades A"], ignored_files: [
+    check_all_or_nothing(action.command, reads: ["postings A", "trades A"], ignored_files: [
       "book/journal.end",
     ])
   })
 }
 
 test "whatever fails, a late change that's sent again is corrected once" with scenarios {
-  (command, cause, if_done, first, second, in_all) = each(
-    (late_sale, "t3", "t3 is already booked\n", "-0.40", "-0.39", "0.85"),
-    (late_cancellation, "t1", "t1 is already cancelled\n", "-1.00", "-0.64", "0.00"),
-    (rate_fix, "rate 6%", "A already pays 6%\n", "-0.50", "-0.32", "0.82"),
+  (action, cause, if_done, first, second, in_all) = each(
+    (Action.late_sale, "t3", "t3 is already booked\n", "-0.40", "-0.39", "0.85"),
+    (Action.late_cancellation, "t1", "t1 is already cancelled\n", "-1.00", "-0.64", "0.00"),
+    (Action.rate_fix, "rate 6%", "A already pays 6%\n", "-0.50", "-0.32", "0.82"),
   )
 
   with_tool(() => {
     start_book()
     _ = output("accrue 2020-05-16")
-    interrupted = simulate(() => run_command(command))
+    interrupted = simulate(() => run_command(action.command))
     if each(true, false) { power_loss() }
 
-    again = output(command)
+    again = output(action.command)
     if interrupted.stdout != "" { expect again == if_done }
     power_loss()
 
@@ -853,7 +847,7 @@ test "a journal that's damaged or cut short is refused, and left as it is" with 
     if each(true, false) { journal[at] = 'u' } else { journal.truncate(at) }
     write_file("book/journal.0", journal)
 
-    for command in ["postings A", "accrue 2020-05-14"] {
+    for command in [Action.report.command, Action.accrual.command] {
       ran = run_command(command)
       expect ran.exit_code == 3 and ran.stdout == ""
     }
@@ -866,7 +860,7 @@ test "a book that has lost a file isn't taken for no book" with scenarios {
   with_tool(() => {
     start_book()
     remove_file("book/journal.0")
-    for command in ["postings A", "accrue 2020-05-14"] {
+    for command in [Action.report.command, Action.accrual.command] {
       expect run_command(command) == CommandResult {
         exit_code: 3,
         stderr: "accrual: the book in book has lost journal.0. Copy it again, or restore a backup\n",
@@ -882,7 +876,7 @@ test "a copy of a book that stopped partway through the first file takes no chan
     at = journal.find_bytes("t2") else panic("the trade is there")
     write_file("copy/journal.0", journal[..at])
 
-    ran = run_command("--book copy accrue 2020-05-14")
+    ran = run_command("--book copy {Action.accrual.command}")
     expect ran.exit_code == 3 and ran.stdout == ""
   })
 }
@@ -966,9 +960,9 @@ fn expect_refused(folder: Str) {
     "trades A",
     add_a,
     buy_a,
-    late_cancellation,
-    rate_fix,
-    "accrue 2020-05-14",
+    Action.late_cancellation.command,
+    Action.rate_fix.command,
+    Action.accrual.command,
   ] {
     ran = run_command("--book {folder} {command}")
     expect ran.exit_code == 3 and ran.stdout == "" and not ran.stderr.contains("there's no book")
@@ -1010,7 +1004,7 @@ test "a copy that was only partly refreshed is refused, though crashes came betw
       _ = output("buy A 500 --settles 2020-04-16 --ref late{number} --late")
     }
 
-    _ = output(rate_fix)
+    _ = output(Action.rate_fix.command)
     copy_files(refreshed, "copy")
     expect_out_of_date("copy")
   })
@@ -1021,7 +1015,7 @@ test "a copy with the spare files of two ages is refused, even with no journal.e
     for command in [add_a, buy_a] { _ = output(command) }
     copy_files(["journal.1"], "copy")
     crash()
-    _ = output(rate_fix)
+    _ = output(Action.rate_fix.command)
     copy_files(["journal.0"], "copy")
     expect_out_of_date("copy")
   })
@@ -1114,11 +1108,11 @@ test "whatever fails as a crashed book is recovered, it isn't taken for a bad co
     start_book()
     crash()
     days = posted("A")
-    _ = simulate(() => run_command(Step.bond.command))
+    _ = simulate(() => run_command(Action.new_bond.command))
     if each(true, false) { power_loss() }
 
     expect posted("A") == days
-    _ = output(Step.bond.command)
+    _ = output(Action.new_bond.command)
     expect posted("A") == days
   })
 }
@@ -1133,7 +1127,7 @@ test "a copy that has gone its own way doesn't pass for the book whose journal.e
     for _ in 0..crashes { crash("copy") }
     _ = output("--book copy accrue {accrued_through}")
 
-    _ = output(rate_fix)
+    _ = output(Action.rate_fix.command)
     crash()
     _ = output("accrue 2021-01-31")
     copy_files(["journal.end"], "copy")
