@@ -1,253 +1,32 @@
 // These tests run the real main on a simulated machine.
-import time
 import server/scenarios {
   CommandResult, HostProcess, check_all_or_nothing, check_concurrent, main_host, power_loss,
   read_file_bytes, remove_file, run_command, set_disk_fault, start_command, wait, write_file,
 }
 
 // The coupon is 1% of the face amount, on the 15th of each month.
-const add_a = "bond A --rate 12 --pays monthly --matures 2030-05-15"
-const buy_a = "buy A 1000 --settles 2020-04-15 --ref t1"
+pub const add_a = "bond A --rate 12 --pays monthly --matures 2030-05-15"
+pub const buy_a = "buy A 1000 --settles 2020-04-15 --ref t1"
 
-const needs_late = "that day has already been accrued. To correct it, add --late"
+pub const needs_late = "that day has already been accrued. To correct it, add --late"
 
-fn with_tool(scene: fn()) { scenarios.run(main, autostart: false, scene) }
+pub fn with_tool(scene: fn()) { scenarios.run(main, autostart: false, scene) }
 
 // Runs a command that has to succeed, and returns what it printed.
-fn output(command: Str) -> Text {
+pub fn output(command: Str) -> Text {
   ran = run_command(command)
   if ran.exit_code != 0 { panic("{command}: exit code {ran.exit_code}: {ran.stderr}") }
   ran.stdout
 }
 
-fn refused(message: Str) -> CommandResult {
+pub fn refused(message: Str) -> CommandResult {
   CommandResult { exit_code: 1, stderr: "accrual: {message}\n" }
 }
 
-test "bonds and trades are remembered from one command to the next" with scenarios {
-  with_tool(() => {
-    expect output(add_a) == "added bond A\n"
-    expect output(add_a) == "A is already in the book\n"
-    expect output(buy_a) == "booked t1: buy 1000.00 of A, settling 2020-04-15\n"
-    expect output(buy_a) == "t1 is already booked\n"
-    expect output("sell A 600 --settles 2020-04-20 --ref t2")
-      == "booked t2: sell 600.00 of A, settling 2020-04-20\n"
-    expect run_command("sell A 600 --settles 2020-04-21 --ref t3")
-      == refused("that's more than is held, on that day or after a later sale")
-  })
-}
-
-test "a mistyped folder isn't taken for an empty book" with scenarios {
-  with_tool(() => {
-    _ = output("--book fund {add_a}")
-    expect run_command("--book fnud {buy_a}") == CommandResult {
-      exit_code: 3,
-      stderr: "accrual: there's no book in fnud. Adding a bond starts one\n",
-    }
-
-    _ = output("--book fund {buy_a}")
-  })
-}
-
-test "a value that's out of range is a usage error" with scenarios {
-  with_tool(() => {
-    _ = output(add_a)
-    for face in ["0", "-1", "0.001", "1000000000000.01", "ten"] {
-      expect run_command("buy A {face} --settles 2020-04-15 --ref t1").exit_code == 2
-    }
-
-    expect run_command("buy A 1 --settles 2020-02-30 --ref t1").exit_code == 2
-    expect run_command("buy A 1 --settles 2020-04-15 --ref ''").exit_code == 2
-    expect run_command("bond B --rate 100.1 --pays annual --matures 2030-05-15").exit_code == 2
-  })
-}
-
-// Expects a wrong command line, whose message names this operand or option.
-fn expect_wrong(command: Str, named: Str) {
-  before = files_in("book")
-  ran = run_command(command)
-  expect ran.exit_code == 2 and ran.stdout == "" and ran.stderr.contains(named)
-  expect files_in("book") == before
-}
-
-test "a face amount that could be misread is a usage error" with scenarios {
-  side = each("buy", "sell")
-  with_tool(() => {
-    expect output(add_m("6")) == "added bond M\n"
-    for face in ["100.000", "1.23457E+06", "+5", ".5", "5.", "100,000", "' 5'", "''", "-.5", "５"] {
-      expect_wrong("{side} M {face} --settles 2025-02-01 --ref t1", "FACE")
-    }
-
-    expect output("buy M 100000.5 --settles 2025-02-01 --ref t1")
-      == "booked t1: buy 100000.50 of M, settling 2025-02-01\n"
-    expect output("trades M") == "t1: buy 100000.50 of M, settling 2025-02-01\n"
-
-    // A rate can still be written in those ways.
-    for rate in ["6.000", "+6", "6.", ".6E+1"] {
-      expect output("rate M {rate}") == "M already pays 6%\n"
-    }
-  })
-}
-
-// The cents that this spells, if it's digits, and then perhaps a point and one or two more.
-fn plain_cents(text: Str) -> Int? {
-  var cents = 0, places: Int? = none
-  for at, c in text.bytes {
-    if c == '.' and at > 0 and places is none {
-      places = 0
-    } else {
-      cents = cents * 10 + Int(try c.to_digit(10))
-      places = places.map(count => count + 1)
-    }
-  }
-
-  match places {
-    none => cents * 100
-    some(1) => cents * 10
-    some(2) => cents
-    else => none
-  }
-}
-
-test "of all short spellings, just the plain ones are booked, and for what they say"
-    with scenarios {
-  set_time_limit(120s)
-  (side, first) = (each("buy", "sell"), each("0", "7", ".", "+", "e"))
-  var faces: List<Text> = [first], at = 0
-  while faces[at].size < 5 {
-    for next in ["0", "7", ".", "e"] { faces.push(faces[at] + next) }
-    at += 1
-  }
-
-  with_tool(() => {
-    for command in [add_a, "buy A 100000000 --settles 2020-04-15 --ref t1"] { _ = output(command) }
-    for face in faces {
-      command = "{side} A {face} --settles 2020-04-15 --ref {face}"
-      if plain_cents(face) is some(cents) and cents > 0 {
-        amount = "{cents / 100}.{(cents % 100).zero_pad(2)}"
-        expect output(command) == "booked {face}: {side} {amount} of A, settling 2020-04-15\n"
-      } else {
-        expect_wrong(command, "FACE")
-      }
-    }
-  })
-}
-
-test "an option that's given twice is a usage error" with scenarios {
-  with_tool(() => {
-    expect output(add_m("6")) == "added bond M\n"
-    expect_wrong("buy M 1 --settles 2025-02-01 --settles 2025-03-01 --ref z", "--settles")
-    expect_wrong("bond N --rate 4.25 --rate=4.52 --pays monthly --matures 2030-01-01", "--rate")
-    expect_wrong("--book book trades M --book book", "--book")
-
-    // Every option of every command, with the same value each time.
-    for (command, options) in [
-      ("bond N", "--rate=1 --pays=annual --matures=2030-01-01"),
-      ("rate M 5", ""),
-      ("buy M 1", "--settles=2025-02-01 --ref=z --late"),
-      ("sell M 1", "--settles=2025-02-01 --ref=y --late"),
-      ("cancel y", "--late"),
-      ("accrue 2025-02-01", "--ahead"),
-      ("postings M", "--from=2025-02-01 --to=2025-02-01"),
-      ("postings M", "--period=2025-02-01"),
-      ("trades M", ""),
-    ] {
-      once = "--book=book {command} {options}"
-      for option in "--book=book {options}".words() {
-        for again in ["{option}", option.replace("=", " ")] {
-          expect_wrong("{once} {again}", "{option.cut('=').0} was given twice")
-        }
-      }
-
-      expect_wrong("--book other {once}", "--book was given twice")
-      _ = output(once)
-    }
-
-    // A name that looks like an option isn't one.
-    _ = output("bond --rate=1 --pays=annual --matures=2030-01-01 -- --late")
-    expect output("buy --late --ref=--late --settles=2025-02-02 -- --late 1")
-      == "booked --late: buy 1.00 of --late, settling 2025-02-02\n"
-  })
-}
-
-test "accrue catches up on the days that are due, and closes them" with scenarios {
-  with_tool(() => {
-    for command in [add_a, buy_a] { _ = output(command) }
-    expect output("accrue 2020-04-16")
-      == "accrued 2020-04-15: 0.33 on 1 position\naccrued 2020-04-16: 0.33 on 1 position\n"
-    expect output("accrue 2020-04-16") == "nothing is left to accrue through 2020-04-16\n"
-    expect output("accrue 2020-04-17") == "accrued 2020-04-17: 0.34 on 1 position\n"
-    expect run_command("sell A 1 --settles 2020-04-17 --ref t2") == refused(needs_late)
-  })
-}
-
-test "a day after today is only accrued on request" with scenarios {
-  with_tool(() => {
-    today = time.date(Clock.now())
-    tomorrow = today.plus_days(1) else panic("the calendar goes on")
-    _ = output("bond A --rate 0 --pays annual --matures 2999-01-01")
-    _ = output("buy A 1 --settles {today} --ref t1")
-
-    expect run_command("accrue {tomorrow}")
-      == refused("that date is after today. To accrue it anyway, add --ahead")
-    expect output("accrue {today}") == "accrued {today}: 0.00 on 1 position\n"
-    expect output("accrue {tomorrow} --ahead") == "accrued {tomorrow}: 0.00 on 1 position\n"
-  })
-}
-
-test "postings shows a range of dates, and their total" with scenarios {
-  with_tool(() => {
-    for command in [add_a, buy_a, "buy A 2000 --settles 2020-04-18 --ref t2"] {
-      _ = output(command)
-    }
-
-    expect output("postings A") == """
-      A: 12% monthly, matures 2030-05-15, not yet accrued
-      date   face  posted  cents carried
-      total          0.00
-
-      """
-
-    _ = output("accrue 2020-04-20")
-    expect output("postings A --from 2020-04-16 --to 2020-04-18") == """
-      A: 12% monthly, matures 2030-05-15, accrued through 2020-04-20
-      date           face  posted  cents carried
-      2020-04-16  1000.00    0.33         0.6666
-      2020-04-17  1000.00    0.34         0.0000
-      2020-04-18  3000.00    1.00         0.0000
-      total                  1.67
-
-      """
-  })
-}
-
-test "postings shows a coupon period, which adds up to the coupon" with scenarios {
-  with_tool(() => {
-    for command in [add_a, buy_a, "accrue 2020-06-20"] { _ = output(command) }
-    lines =
-      output("postings A --period 2020-06-01").lines().map(line => line.words().list().join(" "))
-    expect lines.size == 2 + 31 + 1
-    expect lines[2] == "2020-05-15 1000.00 0.32 0.2580"
-    expect lines[32..] == ["2020-06-14 1000.00 0.33 0.0000", "total 10.00"]
-  })
-}
-
-test "postings refuses what it can't show" with scenarios {
-  with_tool(() => {
-    expect run_command("postings A").exit_code == 3
-    _ = output(add_a)
-    expect run_command("postings B") == refused("that bond isn't in the book")
-    expect run_command("postings A --period 2030-05-15")
-      == refused("that date isn't in any of the bond's coupon periods")
-    expect run_command("postings A --from 2020-01-02 --to 2020-01-01").exit_code == 2
-    expect run_command("postings A --period 2020-01-02 --to 2020-01-03").exit_code == 2
-  })
-}
-
-fn add_m(rate: Str) -> Text { "bond M --rate {rate} --pays monthly --matures 2030-01-01" }
+pub fn add_m(rate: Str) -> Text { "bond M --rate {rate} --pays monthly --matures 2030-01-01" }
 
 // A bond at this rate, and a purchase of it.
-fn start_m(rate: Str) {
+pub fn start_m(rate: Str) {
   expect output(add_m(rate)) == "added bond M\n"
   expect output("buy M 1000000 --settles 2025-01-30 --ref t1")
     == "booked t1: buy 1000000.00 of M, settling 2025-01-30\n"
@@ -562,18 +341,6 @@ test "a rate can be fixed again and again, and no trade or other bond changes" w
     }
 
     expect total("postings M") == "377.53"
-  })
-}
-
-test "a rate that's out of range is a usage error" with scenarios {
-  with_tool(() => {
-    start_m("4.52")
-    for rate in ["-1", "100.000001", "4.2500001", "4.25%", "four", "", "4.25 4.5"] {
-      ran = run_command("rate M {rate}")
-      expect ran.exit_code == 2 and ran.stdout == ""
-    }
-
-    expect output("rate M 4.52") == "M already pays 4.52%\n"
   })
 }
 
@@ -907,7 +674,7 @@ fn copy_file(name: Str, folder: Str, copied: Copied) {
 
 const book_files: List<Text> = ["journal.0", "journal.1", "journal.end"]
 
-fn files_in(folder: Str) -> List<List<u8>?> {
+pub fn files_in(folder: Str) -> List<List<u8>?> {
   book_files.map(name => read_file_bytes("{folder}/{name}"))
 }
 
