@@ -33,7 +33,7 @@ pub fn start_m(rate: Str) {
 }
 
 // Two positions, accrued up to two days before a coupon date.
-fn start_book() {
+pub fn start_book() {
   for command in [
     add_a,
     "bond B --rate 4.25 --pays semiannual --matures 2030-05-15",
@@ -45,11 +45,11 @@ fn start_book() {
   }
 }
 
-const read_all: List<Text> = ["postings A", "postings B", "postings C", "trades A"]
+pub const read_all: List<Text> = ["postings A", "postings B", "postings C", "trades A"]
 
 // Commands on that book, each of which makes one change at most. The book can't meet both sales,
 // and the late sale needs the purchase that's cancelled.
-table Action        | command: Str {
+pub table Action    | command: Str {
   new_bond          | "bond C --rate 1 --pays annual --matures 2030-05-15"
   same_bond         | add_a
   purchase          | "buy A 3000 --settles 2020-05-14 --ref t3"
@@ -63,235 +63,9 @@ table Action        | command: Str {
   report            | "postings A"
 }
 
-// Each of the first actions, with each of the second.
-fn pairs_of(firsts: [Action], seconds: [Action]) -> List<(Action, Action)> {
-  firsts.flat_map(first => seconds.map(second => (first, second)))
-}
-
-const everyday: List<Action> = [:new_bond, :sale, :rival_sale, :accrual, :report]
-
-const pairs_at_once = pairs_of(everyday, everyday)
-  + pairs_of([:late_sale, :late_cancellation], [:late_sale, :late_cancellation, :accrual])
-  + pairs_of([:rate_fix], [:rate_fix, :rival_rate_fix, :same_bond, :late_sale, :accrual])
-
-test "two commands at once act as if one ran after the other" with scenarios {
-  set_time_limit(120s)
-  (first, second) = each(pairs_at_once)
-  with_tool(() => {
-    start_book()
-    check_concurrent(first.command, second.command, reads: read_all)
-  })
-}
-
-test "a command that runs as the book is started never finds it half made" with scenarios {
-  other = each(add_a, Action.new_bond.command, buy_a, "postings A")
-  with_tool(() => check_concurrent(add_a, other, reads: read_all))
-}
-
-test "a change gets its turn while reports overlap" with scenarios {
-  with_tool(() => {
-    start_book()
-
-    // A report now takes a second, and one begins every 300 ms.
-    set_disk_fault(:slow(500ms))
-    var reports: List<HostProcess> = [start_command("trades A")]
-    wait(300ms)
-    sale = start_command(Action.sale.command)
-    for _ in 0..30 {
-      wait(300ms)
-      reports.push(start_command("trades A"))
-    }
-
-    expect sale.exit_code() == 0
-    for number, report in reports {
-      expect report.wait_for_exit(1m) == 0 and report.stdout().contains("t3") == (number > 0)
-    }
-  })
-}
-
-type Arrival = change | report | killed_change | killed_report
-type Arrivals = List<Arrival> where it.size <= 8
-
-fn numbered_buy(number: Int) -> Text { "buy A 1 --settles 2020-06-01 --ref n{number}" }
-
-test "commands take their turns in the order they came, and a killed one blocks nothing" (
-  first_is_report: Bool,
-  arrivals: Arrivals,
-) with scenarios {
-  set_time_limit(120s)
-  with_tool(() => {
-    start_book()
-    var listed = output("trades A")
-
-    // The first command has the book until all the others have come.
-    set_disk_fault(:slow(500ms))
-    var waiting: List<(HostProcess, Text)> = []
-    first = start_command(if first_is_report { "trades A" } else { Action.new_bond.command })
-    for number, arrival in arrivals {
-      wait(50ms)
-      is_change = arrival is :change | :killed_change
-      command = start_command(if is_change { numbered_buy(number) } else { "trades A" })
-      wait(50ms)
-      trade = "n{number}: buy 1.00 of A, settling 2020-06-01\n"
-      match arrival {
-        :change => {
-          waiting.push((command, "booked {trade}"))
-          listed.add(trade)
-        }
-        :report => waiting.push((command, listed))
-        :killed_change | :killed_report => command.signal(:kill)
-      }
-    }
-
-    expect first.wait_for_exit(1m) == 0
-    for (command, expected) in waiting {
-      expect command.wait_for_exit(1m) == 0 and command.stdout() == expected
-    }
-
-    // Nothing is left to hold up the next command, or to clutter the folder.
-    set_disk_fault(:ok)
-    expect start_command("trades A").wait_for_exit(100ms) == 0
-    expect main_host().run_function(() => io.list_names("book")) == book_files
-  })
-}
-
-test "reports run side by side, even after waiting for a change" with scenarios {
-  with_tool(() => {
-    start_book()
-    set_disk_fault(:slow(500ms))
-    sale = start_command(Action.sale.command)
-    wait(100ms)
-    reports = List.filled_by(8, _ => start_command("trades A"))
-    expect sale.wait_for_exit(1m) == 0
-
-    // Each takes a second.
-    wait(1.5s)
-    expect reports.all(report => report.exit_code() == 0)
-  })
-}
-
-test "a report that can't make a ticket still waits its turn" with scenarios {
-  with_tool(() => {
-    start_book()
-    lock = main_host().run_function(() => io.lock("book/"))
-    set_disk_fault(:full)
-    report = start_command("trades A")
-    expect report.wait_for_exit(11s) is none
-    expect report.stderr().starts_with("waiting for the lock on book/")
-
-    _ = take lock
-    expect report.wait_for_exit(1s) == 0 and report.stdout().starts_with("t1: ")
-  })
-}
-
-test "whatever fails, a day is posted for all positions or for none" with scenarios {
-  with_tool(() => {
-    start_book()
-
-    // journal.end only says how long the log is at least, so it may lag after a failure.
-    check_all_or_nothing(Action.accrual.command, reads: read_all, ignored_files: [
-      "book/journal.end",
-    ])
-  })
-}
-
-test "whatever fails in a run over several days, repeating it gives the same postings"
-    with scenarios {
-  with_tool(() => {
-    start_book()
-    interrupted = simulate(() => run_command("accrue 2020-05-16"))
-    seen = output("postings B")
-    power_loss()
-
-    // Nothing that was announced or shown is taken back.
-    expect output("postings B") == seen
-    for line in interrupted.stdout.lines() {
-      expect seen.contains("\n{line["accrued ".size..][..10]} ")
-    }
-
-    _ = output("accrue 2020-05-16")
-    expect posted("A") == ["0.33", "0.33", "0.34", "0.32", "0.32"]
-    expect posted("B") == ["0.90", "0.91", "0.90", "0.90"]
-  })
-}
-
-fn posted(bond: Str) -> List<Text> {
+pub fn posted(bond: Str) -> List<Text> {
   lines = output("postings {bond}").lines()
   lines[2..lines.size - 1].map(line => "{line.words().list()[2]}")
-}
-
-test "whatever fails, a trade that's sent again is booked once" with scenarios {
-  with_tool(() => {
-    start_book()
-    interrupted = simulate(() => run_command(Action.purchase.command))
-    if each(true, false) { power_loss() }
-
-    again = output(Action.purchase.command)
-    if interrupted.stdout != "" { expect again == "t3 is already booked\n" }
-    power_loss()
-
-    _ = output(Action.accrual.command)
-    expect posted("A") == ["0.33", "0.33", "1.34"]
-  })
-}
-
-test "whatever fails, a late change has all of its corrections or isn't made" with scenarios {
-  action = each(Action.late_sale, :late_cancellation, :rate_fix)
-  with_tool(() => {
-    start_book()
-    _ = output("accrue 2020-05-16")
-    check_all_or_nothing(action.command, reads: ["postings A", "trades A"], ignored_files: [
-      "book/journal.end",
-    ])
-  })
-}
-
-test "whatever fails, a late change that's sent again is corrected once" with scenarios {
-  (action, cause, if_done, first, second, in_all) = each(
-    (Action.late_sale, "t3", "t3 is already booked\n", "-0.40", "-0.39", "0.85"),
-    (Action.late_cancellation, "t1", "t1 is already cancelled\n", "-1.00", "-0.64", "0.00"),
-    (Action.rate_fix, "rate 6%", "A already pays 6%\n", "-0.50", "-0.32", "0.82"),
-  )
-
-  with_tool(() => {
-    start_book()
-    _ = output("accrue 2020-05-16")
-    interrupted = simulate(() => run_command(action.command))
-    if each(true, false) { power_loss() }
-
-    again = output(action.command)
-    if interrupted.stdout != "" { expect again == if_done }
-    power_loss()
-
-    expect output("postings A").lines()[8..] == [
-      "correction 2020-05-17 for {cause}, period from 2020-04-15: {first}",
-      "correction 2020-05-17 for {cause}, period from 2020-05-15: {second}",
-      "total with corrections: {in_all}",
-    ]
-  })
-}
-
-test "whatever fails as a book is started, it can be started again" with scenarios {
-  with_tool(() => {
-    interrupted = simulate(() => run_command(add_a))
-    if each(true, false) { power_loss() }
-
-    again = output(add_a)
-    if interrupted.stdout != "" { expect again == "A is already in the book\n" }
-    power_loss()
-    _ = output(buy_a)
-  })
-}
-
-test "a book that couldn't be started on a full disk can be once there's room" with scenarios {
-  room = each(0, 1, 15, 64, 79, 100, 4096)
-  with_tool(() => {
-    main_host().edit_disk(disk => { disk.free_bytes = room })
-    first = run_command(add_a)
-    main_host().edit_disk(disk => { disk.free_bytes = 1_000_000 })
-    expect output(add_a)
-      == if first.stdout == "" { "added bond A\n" } else { "A is already in the book\n" }
-  })
 }
 
 test "a journal that's damaged or cut short is refused, and left as it is" with scenarios {
@@ -360,7 +134,7 @@ fn copy_file(name: Str, folder: Str, copied: Copied) {
   }
 }
 
-const book_files: List<Text> = ["journal.0", "journal.1", "journal.end"]
+pub const book_files: List<Text> = ["journal.0", "journal.1", "journal.end"]
 
 pub fn files_in(folder: Str) -> List<List<u8>?> {
   book_files.map(name => read_file_bytes("{folder}/{name}"))
@@ -587,33 +361,6 @@ test "a copy that has gone its own way doesn't pass for the book whose journal.e
     _ = output("accrue 2021-01-31")
     copy_files(["journal.end"], "copy")
     expect_out_of_date("copy")
-  })
-}
-
-test "a full disk stops the accrual, but not a report" with scenarios {
-  with_tool(() => {
-    start_book()
-    set_disk_fault(:full)
-    ran = run_command("accrue 2020-12-31")
-    expect ran.exit_code == 3 and ran.stderr.contains("the journal can't be written")
-    expect posted("A").size == 2 + ran.stdout.lines().size
-
-    set_disk_fault(:ok)
-    _ = output("accrue 2020-12-31")
-    expect posted("A").size == 234
-  })
-}
-
-test "an accrual that can't print says so, and can be run again" with scenarios {
-  with_tool(() => {
-    start_book()
-    accrual = start_command("accrue 2020-05-16")
-    accrual.close_output()
-    expect accrual.wait_for_exit(10s) == 3
-    expect accrual.stderr().starts_with("accrual: \"standard output\": ")
-
-    _ = output("accrue 2020-05-16")
-    expect posted("A") == ["0.33", "0.33", "0.34", "0.32", "0.32"]
   })
 }
 
