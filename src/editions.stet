@@ -2,7 +2,7 @@
 //
 // After a crash, it copies the journal from one of journal.0 and journal.1 to the other, which
 // makes a new edition. It has no call that reads these lines, so the tests of bad copies in
-// main.tests will fail if a later Stet changes them.
+// scenes/bad_copies.tests will fail if a later Stet changes them.
 import crc
 
 // Editions are numbered from 1. `copied_bytes` is how long this one was when it was made.
