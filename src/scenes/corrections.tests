@@ -2,7 +2,7 @@
 import server/scenarios { run_command }
 import ../main { add_a, add_m, buy_a, needs_late, output, refused, start_m, total, with_tool }
 
-// That purchase, accrued across a coupon date.
+// A purchase, accrued across a coupon date.
 fn start_accrued_m() {
   start_m("6")
   expect output("accrue 2025-02-02") == """
@@ -226,14 +226,13 @@ test "a correction is dated after the last accrued day, even past maturity" with
   })
 }
 
-const other_terms = "that bond is already in the book, with other terms"
-
 test "a rate that's fixed at once is the one that's accrued" with scenarios {
   with_tool(() => {
     start_m("4.52")
     expect output("rate M 4.250") == "M now pays 4.25%, not 4.52%\n"
     expect output("rate M 4.25") == "M already pays 4.25%\n"
-    expect run_command(add_m("4.52")) == refused(other_terms)
+    expect run_command(add_m("4.52"))
+      == refused("that bond is already in the book, with other terms")
     expect output(add_m("4.25")) == "M is already in the book\n"
     expect run_command("rate X 4.25") == refused("that bond isn't in the book")
     expect output("accrue 2025-02-01") == """
@@ -311,5 +310,46 @@ test "a rate can be fixed again and again, and no trade or other bond changes" w
     }
 
     expect total("postings M") == "377.53"
+  })
+}
+
+test "a rate fix corrects both sides of a leap-day coupon date, and allows for a sale"
+    with scenarios {
+  with_tool(() => {
+    expect output("bond Q --rate 4.25 --pays quarterly --matures 2024-05-31") == "added bond Q\n"
+    expect output("buy Q 1000000 --settles 2024-02-27 --ref t1")
+      == "booked t1: buy 1000000.00 of Q, settling 2024-02-27\n"
+    expect output("sell Q 250000.50 --settles 2024-03-01 --ref t2")
+      == "booked t2: sell 250000.50 of Q, settling 2024-03-01\n"
+    expect output("accrue 2024-03-01") == """
+      accrued 2024-02-27: 116.75 on 1 position
+      accrued 2024-02-28: 116.76 on 1 position
+      accrued 2024-02-29: 115.49 on 1 position
+      accrued 2024-03-01: 86.62 on 1 position
+
+      """
+
+    expect run_command("sell Q 1 --settles 2024-03-01 --ref t3") == refused(needs_late)
+    expect run_command("cancel t1 --late")
+      == refused("without that purchase, a sale would be for more than is held")
+    expect output("rate Q 4.52") == """
+      Q now pays 4.52%, not 4.25%
+      correction 2024-03-02 for rate 4.52%, period from 2023-11-30: 14.84
+      correction 2024-03-02 for rate 4.52%, period from 2024-02-29: 12.83
+
+      """
+
+    expect output("postings Q --from 2024-02-28 --to 2024-03-02") == """
+      Q: 4.52% quarterly, matures 2024-05-31, accrued through 2024-03-01
+      date              face  posted  cents carried
+      2024-02-28  1000000.00  116.76         0.6483
+      2024-02-29  1000000.00  115.49         0.5613
+      2024-03-01   749999.50   86.62         0.2353
+      total                   318.87
+      correction 2024-03-02 for rate 4.52%, period from 2023-11-30: 14.84
+      correction 2024-03-02 for rate 4.52%, period from 2024-02-29: 12.83
+      total with corrections: 346.54
+
+      """
   })
 }
