@@ -5,4 +5,4 @@ limits src/main.stet
   may edit $--book, book
   may read /etc/localtime, /usr/share/zoneinfo
   only src/journal, src/turns may use files except files.read
-  only src/journal, src/main, src/turns may use files.read
+  only src/copies, src/journal, src/main, src/turns may use files.read

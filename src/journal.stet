@@ -7,11 +7,9 @@ import system
 import tasks
 import server/wal
 import ./books { Book }
-import ./editions
+import ./copies { log_name }
 import ./entries { Entry, Request }
 import ./turns
-
-const log_name = "journal"
 
 fn replay_record(edit book: Book, record: [u8], visit: fn(Entry)) -> Bool {
   // A record that can't be read, or that the book rejects, is never passed over.
@@ -24,65 +22,10 @@ fn replay_record(edit book: Book, record: [u8], visit: fn(Entry)) -> Bool {
   entries.replay(edit book, entry)
 }
 
-// Waits for a turn with the book, and checks that its files are there. server/wal makes any that it
-// doesn't find, and would take a mistyped folder or a bad copy for a sound book with less in it.
-fn lock_book(folder: Path, shared: Bool = false, may_start: Bool = false) -> io.Lock {
-  if may_start { io.make_folders(folder) }
-  if not io.exists(folder) { fail no_book(folder) }
-  lock = turns.wait_for_turn(folder, shared)
-
-  // Both halves are made before either is written to, and the note of the end comes after that.
-  sizes = [0, 1].map(half => io.stat("{folder}/{log_name}.{half}")?.size)
-  if sizes.any(size => (size else 0) > 0) {
-    if sizes.find(none) is some(half) { fail bad_copy(folder, "journal.{half}") }
-    if is_out_of_date(folder) { fail bad_copy(folder, "entries, as a file is out of date") }
-  } else if io.exists("{folder}/{log_name}.end") {
-    fail bad_copy(folder, "its entries")
-  } else if not may_start {
-    fail no_book(folder)
-  }
-
-  lock
-}
-
-// Whether a copy has files of different ages, and has lost entries by that. server/wal only holds
-// the journal to journal.end if they're of the same edition. This has to come before the journal is
-// opened for a change, which may rewrite it.
-fn is_out_of_date(folder: Path) -> Bool {
-  halves = [0, 1].map(half => start_of("{folder}/{log_name}.{half}"))
-  if halves.all(start => editions.is_spare(start)) { return true }
-
-  end_file: Path = "{folder}/{log_name}.end"
-  if not io.exists(end_file) { return false }
-  ending = editions.ending_in(start_of(end_file)) else return false
-
-  found = halves.filter_map(start => editions.edition_in(start))
-  newest = found.max_by(edition => edition.number) else return true
-  if newest == ending.edition { return false }
-  if newest.number <= ending.edition.number { return true }
-
-  // A run that made a new edition and then crashed leaves this, with no entry lost.
-  var entry_count = 0
-  wal.read(folder, log_name, _ => {
-    entry_count += 1
-    true
-  })
-
-  entry_count < ending.entries
-}
-
-fn start_of(file: Path) -> List<u8> {
-  var start = List.filled(editions.start_size, u8(0))
-  start.truncate(io.open(file).read_at(0, edit start))
-  start
-}
-
-fn no_book(folder: Path) -> error.Error {
-  error.other("there's no book in {folder}. Adding a bond starts one")
-}
-
-fn bad_copy(folder: Path, lost: LogLine) -> error.Error {
-  error.other("the book in {folder} has lost {lost}. Copy it again, or restore a backup")
+// Waits for a turn with the book. Its files can only be judged once that has come.
+fn lock_book(folder: Path, shared: Bool = false) -> io.Lock {
+  if not io.exists(folder) { fail copies.no_book(folder) }
+  turns.wait_for_turn(folder, shared)
 }
 
 // Replays the journal without changing it, and passes each entry to `visit` on the way.
@@ -92,9 +35,10 @@ pub fn read_book(folder: Path, visit: fn(Entry)) -> Book {
   claim never uses Log except [lock_book]
 
   _lock = lock_book(folder, shared: true)
+  copies.check(folder)
 
   // A run that was killed may have left its last entry unsynced. What's shown has to last.
-  for half in 0..2 { io.sync("{folder}/{log_name}.{half}") }
+  for half in 0..2 { io.sync(copies.half_file(folder, half)) }
 
   var book = Book.new()
   wal.read(folder, log_name, record => replay_record(edit book, record, visit))
@@ -172,7 +116,10 @@ pub fn carry_out(
     last wal.last_seq returned number and wal.wait_synced(number) returned true
   }
 
-  _lock = lock_book(folder, may_start: request is :add_bond(_, _))
+  may_start = request is :add_bond(_, _)
+  if may_start { io.make_folders(folder) }
+  _lock = lock_book(folder)
+  copies.check(folder, may_start)
 
   // The book changes just before its entry is saved. That's safe because a failure drops the book.
   var book = Book.new(), has_changed = false
