@@ -6,7 +6,7 @@ import io
 import system
 import tasks
 import server/wal
-import ./books { Book }
+import ./books { Book, Refusal }
 import ./copies { log_name }
 import ./entries { Entry, Request }
 import ./turns
@@ -65,13 +65,26 @@ fn save(entry: Entry) {
   wait_for_disk(number)
 }
 
-// The book after a request, and whether there was anything to do.
-pub data Done { book: Book, has_changed: Bool }
+fn lock_to_change(folder: Path, may_start: Bool) -> io.Lock {
+  if may_start { io.make_folders(folder) }
+  lock = lock_book(folder)
+  copies.check(folder, may_start)
+  lock
+}
 
-// What server/wal logs while the book is held, such as that it has started one, kept for later.
-pub shared type Messages { pub readonly lines: List<LogLine> }
+// Makes each change that a request calls for, and passes its entry to `saved` once it's on disk.
+// The book changes just before that, so it mustn't be used after a failure.
+fn save_changes(edit book: Book, request: Request, saved: fn(Entry)) {
+  // A run that was killed may have left its last entry unsynced.
+  wait_for_disk(wal.last_seq())
+  while entries.advance(edit book, request) is some(entry) {
+    save(entry)
+    saved(entry)
+  }
+}
 
-pub fn Messages.new() -> Messages { Messages { lines: [] } }
+// Keeps what server/wal logs while the book is held.
+shared type Messages { lines: List<LogLine> = [] }
 
 Messages is Log {
   fn line(edit self, line: LogLine) { @lines.push(line) }
@@ -79,16 +92,26 @@ Messages is Log {
   fn is_enabled(self, _level: system.LogLevel) -> Bool { true }
 }
 
-// Carries out a request, once other commands have finished with the book. Each entry is reported
-// when it's on disk.
-pub fn carry_out(
-  folder: Path,
-  request: Request,
-  edit messages: Messages,
-  report: fn(Entry),
-) -> Done {
-  // Printing waits for a reader, who may be waiting for the book. That goes for `report` too.
-  // What server/wal logs goes to `messages`.
+// All that came of a request, for the caller to print now that the book is free again.
+pub data Receipt {
+  messages: List<LogLine>,  // from server/wal, such as that it has started a book
+  announced: Text,          // of each entry that's on disk, even if the rest of the request failed
+  outcome: Outcome,
+}
+
+pub type Outcome =
+  | changed
+  | repeated(Book)  // The book already had all that was asked for.
+  | refused(Refusal)
+  | failed(error.Error)
+
+spec fn Outcome.is_success(self) -> Bool { self is :changed | :repeated(_) }
+
+// Carries out a request, once other commands have finished with the book. `announce` words each
+// entry when it's on disk, so that a long accrual needn't keep its entries.
+pub fn carry_out(folder: Path, request: Request, announce: fn(Entry) -> Text) -> Receipt {
+  // Printing waits for a reader, who may be waiting for the book. That goes for `announce` too.
+  // What server/wal logs goes in the receipt.
   claim never uses Stdout
   claim never uses Log except [lock_book, wal.open_existing, wal.run_writer, wal.Wal]
 
@@ -103,11 +126,11 @@ pub fn carry_out(
   }
 
   // It goes on until the book has all that was asked for, and each change on the way is saved.
-  claim if succeeds {
+  claim if result.outcome.is_success() {
     last entries.advance(_, asked) returned none and asked == request
   }
 
-  claim if succeeds {
+  claim if result.outcome.is_success() {
     after entries.advance returned some(entry) { save(entry) returned _ }
   }
 
@@ -116,35 +139,32 @@ pub fn carry_out(
     last wal.last_seq returned number and wal.wait_synced(number) returned true
   }
 
-  may_start = request is :add_bond(_, _)
-  if may_start { io.make_folders(folder) }
-  _lock = lock_book(folder)
-  copies.check(folder, may_start)
+  var messages = Messages {}, announced = ""
+  outcome: Outcome = {
+    _lock = lock_to_change(folder, may_start: request is :add_bond(_, _))
+    var book = Book.new()
+    with Log = edit messages {
+      var log =
+        wal.open_existing(folder, log_name, record => replay_record(edit book, record, _ => {}))
+      log.disable_checkpoints()
 
-  // The book changes just before its entry is saved. That's safe because a failure drops the book.
-  var book = Book.new(), has_changed = false
-  with Log = edit messages {
-    var log =
-      wal.open_existing(folder, log_name, record => replay_record(edit book, record, _ => {}))
-    log.disable_checkpoints()
+      // Unlike a BlockingLog, the writer notes the log's length as it ends, so a copy of the
+      // journal that was cut short is noticed.
+      with wal.Wal = edit log {
+        tasks.cancel_when(
+          () => save_changes(edit book, request, entry => announced.add("{announce(entry)}\n")),
+          () => wal.run_writer(dump: _ => false, can_replay: _ => false),
+        )
+      }
+    }
 
-    // Unlike a BlockingLog, the writer notes the log's length as it ends, so a copy of the journal
-    // that was cut short is noticed.
-    with wal.Wal = edit log {
-      tasks.cancel_when(
-        () => {
-          // A run that was killed may have left its last entry unsynced.
-          wait_for_disk(wal.last_seq())
-          while entries.advance(edit book, request) is some(entry) {
-            save(entry)
-            report(entry)
-            has_changed = true
-          }
-        },
-        () => wal.run_writer(dump: _ => false, can_replay: _ => false),
-      )
+    if announced.is_empty() { :repeated(book) } else { :changed }
+  } catch e {
+    match e {
+      Refusal(refusal) => :refused(refusal)
+      else => :failed(error.other("{e}"))
     }
   }
 
-  Done { book, has_changed }
+  Receipt { messages: messages.lines, announced, outcome }
 }

@@ -21,15 +21,13 @@ const next_day = Request.accrue_through(model.model_date(3))
 
 fn expect_rejected() {
   expect read_book("book", _ => {}) fails
-  var messages = Messages.new()
-  expect carry_out("book", next_day, edit messages, _ => panic("nothing may be posted")) fails
+  expect carry_out("book", next_day, _ => panic("nothing may be posted")).outcome is :failed(_)
 }
 
 test "a sound journal is accepted" {
   write_journal(encoded(sound_entries()))
   expect read_book("book", _ => {}).accrued_through == model.model_date(2).day_number()
-  var messages = Messages.new()
-  expect carry_out("book", next_day, edit messages, _ => {}).has_changed
+  expect carry_out("book", next_day, _ => "posted").outcome is :changed
 }
 
 type Slip = lost | doubled | extra | amount | face | residue | bond

@@ -8,7 +8,7 @@ import time { Date }
 import zone
 import server/wal
 import ./bonds { Frequency, Terms }
-import ./books { Name, Refusal, Side, Trade, TradedFace }
+import ./books { Book, Name, Refusal, Side, Trade, TradedFace }
 import ./entries { Entry, Request }
 import ./journal
 import ./money { Money, Rate }
@@ -126,34 +126,30 @@ fn with_corrections(done: Str, cause: Str, corrections: [Correction]) -> Text {
   lines
 }
 
-fn print_line(line: Str) { io.write_stdout("{line}\n") }
-
-fn print_held(messages: journal.Messages, announced: Str) {
-  for line in messages.lines { Log.line(line) }
-  if not announced.is_empty() { io.write_stdout(announced) }
+// What to say when the book already had all that was asked for.
+fn repeat_line(request: Request, book: Book) -> Text {
+  match request {
+    :add_bond(name, _) => "{name} is already in the book"
+    :add_trade(Trade { reference, .. }, _) | :cancel(reference, _) => {
+      "{reference} is already {if book.cancelled.has(reference) { "cancelled" } else { "booked" }}"
+    }
+    :fix_rate(bond, rate) => "{bond} already pays {percent(rate)}"
+    :accrue_through(last) => "nothing is left to accrue through {last}"
+  }
 }
 
 // What was done is printed once the book is free again, even if the rest of the request failed.
 fn change(folder: Path, request: Request) {
-  var messages = journal.Messages.new(), announced = ""
-  done = journal.carry_out(folder, request, edit messages, entry => {
-    announced.add("{announcement(entry)}\n")
-  }) catch e {
-    print_held(messages, announced)
-    fail e
+  receipt = journal.carry_out(folder, request, entry => announcement(entry))
+  for line in receipt.messages { Log.line(line) }
+  if not receipt.announced.is_empty() { io.write_stdout(receipt.announced) }
+
+  match receipt.outcome {
+    :changed => {}
+    :repeated(book) => io.write_stdout("{repeat_line(request, book)}\n")
+    :refused(refusal) => fail refusal
+    :failed(reason) => fail reason
   }
-
-  print_held(messages, announced)
-  if done.has_changed { return }
-
-  print_line(match request {
-    :add_bond(name, _) => "{name} is already in the book"
-    :add_trade(Trade { reference, .. }, _) | :cancel(reference, _) => {
-      "{reference} is already {if done.book.cancelled.has(reference) { "cancelled" } else { "booked" }}"
-    }
-    :fix_rate(bond, rate) => "{bond} already pays {percent(rate)}"
-    :accrue_through(last) => "nothing is left to accrue through {last}"
-  })
 }
 
 fn book_trade(folder: Path, side: Side, bond: Name, face: PlainFace, options: TradeOptions) {
