@@ -1,4 +1,5 @@
 // The book: every bond's position, and the trades that made it. Nothing here touches a file.
+import bytes { Bytes }
 import time { Date }
 import ./accrual { Posting }
 import ./bonds { Day, Period, Terms }
@@ -36,6 +37,23 @@ pub data RateFix { bond: Name, mistyped: Rate, rate: Rate }
 // What one day's accrual posted. A bond that wasn't held that day has no posting.
 pub data DayPostings { date: Date, postings: List<(Name, Posting)> }
 
+// A change to the book, as the journal has it. Each method that makes one returns its entry, or
+// none if the book had that change already, so that a command can be repeated after a crash.
+//
+// A day's postings are all in one entry, so a crash leaves either the whole day or none of it. So
+// are a late trade, a cancellation or a rate fix and its corrections.
+pub type Entry =
+  | bond(Name, Terms)
+  | trade(Trade)
+  | day(DayPostings)
+  | late_trade(Trade, List<Correction>)
+  | cancellation(Trade, List<Correction>)
+  | rate_fix(RateFix, List<Correction>)
+
+pub Entry is Bytes { is_saved = true }
+
+claim every entry: Entry { bytes.try_decode<Entry>(bytes.encode(entry)) == entry }
+
 pub table Refusal   | message: Str {
   other_terms       | "that bond is already in the book, with other terms"
   unknown_bond      | "that bond isn't in the book"
@@ -48,9 +66,6 @@ pub table Refusal   | message: Str {
   needed_by_sale    | "without that purchase, a sale would be for more than is held"
   after_today       | "that date is after today. To accrue it anyway, add --ahead"
 }
-
-// Asking for the same change twice is harmless, so a command can be repeated after a crash.
-pub type Outcome = added | added_late(List<Correction>) | repeated
 
 pub type Book {
   pub readonly positions: Map<Name, Position>,
@@ -134,10 +149,11 @@ pub fn Book.find_trade(self, reference: Name) -> read Trade? {
   @trades.get(reference) else @cancelled.get(reference)
 }
 
-pub fn Book.add_bond(edit self, name: Name, terms: Terms) -> Outcome {
+pub fn Book.add_bond(edit self, name: Name, terms: Terms) -> Entry? {
   claim if (old self).positions.has(name) { identical(self, old self) }
   claim fails == ((old self).positions.get(name) is some(position) and position.terms != terms)
-  claim if succeeds { (result is :repeated) == (old self).positions.has(name) }
+  claim if succeeds { (result is none) == (old self).positions.has(name) }
+  claim if succeeds and result is some(entry) { entry == :bond(name, terms) }
 
   // A new bond has these terms, and nothing held or carried.
   claim if not (old self).positions.has(name) {
@@ -153,11 +169,11 @@ pub fn Book.add_bond(edit self, name: Name, terms: Terms) -> Outcome {
 
   if @positions.get(name) is some(position) {
     if position.terms != terms { fail Refusal.other_terms }
-    return :repeated
+    return none
   }
 
   @positions[name] = Position.new(terms)
-  :added
+  :bond(name, terms)
 }
 
 pub spec fn Book.accepts(self, trade: Trade, may_be_late: Bool) -> Bool {
@@ -177,13 +193,13 @@ pub spec fn Book.has_corrected(self, before: Book, bond: Name, corrections: [Cor
     and are_well_made(corrections, position.terms, last)
 }
 
-// Changes a holding from a day on. If that day has been accrued, it returns the corrections.
+// Changes a holding from a day on, and returns the corrections. An open day needs none.
 fn change_holding(
   edit position: Position,
   settles: Date,
   change: Change,
   accrued_through: Day?,
-) -> List<Correction>? {
+) -> List<Correction> {
   proved require position.is_up_to_date(accrued_through)
 
   {
@@ -192,7 +208,7 @@ fn change_holding(
     }
 
     position.trade(settles, change)
-    none
+    []
   } catch e {
     fail match e {
       OutsideTerm(_) => Refusal.outside_term
@@ -202,12 +218,12 @@ fn change_holding(
   }
 }
 
-pub fn Book.add_trade(edit self, trade: Trade, may_be_late: Bool = false) -> Outcome {
+pub fn Book.add_trade(edit self, trade: Trade, may_be_late: Bool = false) -> Entry? {
   // A reference is booked only once, even if it has been cancelled.
   claim if (old self).find_trade(trade.reference) is not none { identical(self, old self) }
   claim if succeeds { @find_trade(trade.reference) == trade }
   claim if succeeds {
-    (result is :repeated) == ((old self).find_trade(trade.reference) is not none)
+    (result is none) == ((old self).find_trade(trade.reference) is not none)
   }
 
   // A fair trade is accepted, and so is a repeat. Any other changes nothing.
@@ -215,7 +231,7 @@ pub fn Book.add_trade(edit self, trade: Trade, may_be_late: Bool = false) -> Out
   claim if fails { identical(self, old self) }
 
   // A purchase adds to the holding from its settlement day on, and a sale takes from it.
-  claim if succeeds and result is not :repeated {
+  claim if succeeds and result is not none {
     every day: Day {
       @positions[trade.bond].holdings.face_on(day)
         == (old self).positions[trade.bond].holdings.face_on(day)
@@ -229,9 +245,15 @@ pub fn Book.add_trade(edit self, trade: Trade, may_be_late: Bool = false) -> Out
     }
   }
 
-  claim if succeeds and result is :added { not @is_closed(trade.settles.day_number()) }
-  claim if succeeds and result is :added_late(corrections) {
-    @is_closed(trade.settles.day_number()) and @has_corrected(old self, trade.bond, corrections)
+  // Its entry is a late one just when its day has been accrued, and then has the corrections.
+  claim if succeeds and result is some(entry) {
+    if @is_closed(trade.settles.day_number()) {
+      entry is :late_trade(booked, corrections)
+        and booked == trade
+        and @has_corrected(old self, trade.bond, corrections)
+    } else {
+      entry == :trade(trade)
+    }
   }
 
   // Nothing else changes.
@@ -245,16 +267,16 @@ pub fn Book.add_trade(edit self, trade: Trade, may_be_late: Bool = false) -> Out
 
   if @find_trade(trade.reference) is some(booked) {
     if booked != trade { fail Refusal.reference_taken }
-    return :repeated
+    return none
   }
 
-  day = trade.settles.day_number()
-  if @is_closed(day) and not may_be_late { fail Refusal.day_closed }
+  is_late = @is_closed(trade.settles.day_number())
+  if is_late and not may_be_late { fail Refusal.day_closed }
 
   edit position = @positions.get(trade.bond) else fail Refusal.unknown_bond
   corrections = change_holding(edit position, trade.settles, trade.change(), @accrued_through)
   @trades[trade.reference] = trade
-  if corrections is some(made) { :added_late(made) } else { :added }
+  if is_late { :late_trade(trade, corrections) } else { :trade(trade) }
 }
 
 pub spec fn Book.can_cancel(self, reference: Name, may_be_late: Bool) -> Bool {
@@ -264,24 +286,21 @@ pub spec fn Book.can_cancel(self, reference: Name, may_be_late: Bool) -> Bool {
     and position.holdings.has_room_for(trade.settles.day_number(), -trade.change())
 }
 
-// Takes a trade out of the holdings, and returns it with its corrections. It returns none if the
-// trade was cancelled before.
-pub fn Book.cancel(
-  edit self,
-  reference: Name,
-  may_be_late: Bool = false,
-) -> (Trade, List<Correction>)? {
+// Takes a trade out of the holdings.
+pub fn Book.cancel(edit self, reference: Name, may_be_late: Bool = false) -> Entry? {
   // A fair cancellation is accepted, and so is a repeat. Only the first changes anything.
   claim succeeds == (old self).can_cancel(reference, may_be_late)
   claim if succeeds { (result is none) == (old @cancelled).has(reference) }
   claim if fails or result is none { identical(self, old self) }
 
   // The trade no longer stands, so by the book's claims it's out of the holdings.
-  claim if succeeds and result is some((trade, _)) {
-    (old @trades).get(reference) == trade and @cancelled.get(reference) == trade
+  claim if succeeds and result is some(entry) {
+    entry is :cancellation(trade, _)
+      and (old @trades).get(reference) == trade
+      and @cancelled.get(reference) == trade
   }
 
-  claim if succeeds and result is some((trade, corrections)) {
+  claim if succeeds and result is some(:cancellation(trade, corrections)) {
     if @is_closed(trade.settles.day_number()) {
       @has_corrected(old self, trade.bond, corrections)
     } else {
@@ -310,12 +329,11 @@ pub fn Book.cancel(
 
   _ = @trades.swap_remove(reference)
   @cancelled[reference] = trade
-  (trade, corrections else [])
+  :cancellation(trade, corrections)
 }
 
-// Gives a bond the rate that it should have had all along, and returns the fix with its
-// corrections. It returns none if the bond already has that rate.
-pub fn Book.fix_rate(edit self, bond: Name, rate: Rate) -> (RateFix, List<Correction>)? {
+// Gives a bond the rate that it should have had all along.
+pub fn Book.fix_rate(edit self, bond: Name, rate: Rate) -> Entry? {
   // Only an unknown bond is refused. It then has the rate, so a repeat changes nothing more.
   claim succeeds == (old self).positions.has(bond)
   claim if succeeds {
@@ -324,8 +342,9 @@ pub fn Book.fix_rate(edit self, bond: Name, rate: Rate) -> (RateFix, List<Correc
 
   claim if fails or result is none { identical(self, old self) }
 
-  claim if succeeds and result is some((fix, corrections)) {
-    fix == RateFix { bond, mistyped: (old self).positions[bond].terms.rate, rate }
+  claim if succeeds and result is some(entry) {
+    entry is :rate_fix(fix, corrections)
+      and fix == RateFix { bond, mistyped: (old self).positions[bond].terms.rate, rate }
       and if @accrued_through is none {
         corrections.is_empty()
       } else {
@@ -349,7 +368,7 @@ pub fn Book.fix_rate(edit self, bond: Name, rate: Rate) -> (RateFix, List<Correc
   fix = RateFix { bond, mistyped: position.terms.rate, rate }
   if fix.mistyped == rate { return none }
   proof bonds.rate_leaves_the_calendar(position.terms, Terms { ..position.terms, rate })
-  (fix, position.fix_rate(rate, @accrued_through))
+  :rate_fix(fix, position.fix_rate(rate, @accrued_through))
 }
 
 // Accrual begins at the earliest trade that stands.
@@ -448,6 +467,11 @@ pub fn Book.accrue_next_day(edit self) -> DayPostings {
 
   @accrued_through = day
   DayPostings { date: Date.from_day_number(day), postings }
+}
+
+// Accrues the next day, unless that's after this date.
+pub fn Book.accrue_towards(edit self, through: Date) -> Entry? {
+  if @is_behind(through) { :day(@accrue_next_day()) } else { none }
 }
 
 // The rule that the book exists for, whatever came before: once the last day of a coupon period is

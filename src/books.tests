@@ -17,15 +17,15 @@ fn trade(reference: Name, bond: Name, side: Side, face: TradedFace, settles: Str
 
 test "a bond's terms can be repeated, but not changed" {
   var book = book_with_bonds()
-  expect book.add_bond("A", terms()) == :repeated
+  expect book.add_bond("A", terms()) is none
   expect book.add_bond("A", Terms { ..terms(), rate: 11 }) fails :other_terms
 }
 
 test "a trade that's sent again is booked once" {
   var book = book_with_bonds()
   purchase = trade("t1", "A", :buy, 100, "2026-04-15")
-  expect book.add_trade(purchase) == :added
-  expect book.add_trade(purchase) == :repeated
+  expect book.add_trade(purchase) == :trade(purchase)
+  expect book.add_trade(purchase) is none
   expect book.add_trade(Trade { ..purchase, side: :sell }) fails :reference_taken
   expect book.positions["A"].face_on(purchase.settles.day_number()) == 100
 }
@@ -74,8 +74,9 @@ test "a day that has been accrued takes no new trade, but a repeat is still reco
   _ = book.accrue("2026-04-16")
 
   expect book.add_trade(trade("t2", "B", :buy, 1, "2026-04-16")) fails :day_closed
-  expect book.add_trade(purchase) == :repeated
-  expect book.add_trade(trade("t2", "A", :sell, 3000, "2026-04-17")) == :added
+  expect book.add_trade(purchase) is none
+  sale = trade("t2", "A", :sell, 3000, "2026-04-17")
+  expect book.add_trade(sale) == :trade(sale)
   expect book.accrue("2026-04-17") == ["2026-04-17"]
 }
 

@@ -1,24 +1,8 @@
-// The journal's records: how requests produce them, and how a book is rebuilt from them.
-import bytes { Bytes }
+// How requests produce the journal's entries, and how a book is rebuilt from them.
 import time { Date }
 import ./bonds { Terms }
-import ./books { Book, DayPostings, Name, RateFix, Trade }
+import ./books { Book, Entry, Name, Trade }
 import ./money { Rate }
-import ./positions { Correction }
-
-// A day's postings are all in one entry, so a crash leaves either the whole day or none of it. So
-// are a late trade, a cancellation or a rate fix and its corrections.
-pub type Entry =
-  | bond(Name, Terms)
-  | trade(Trade)
-  | day(DayPostings)
-  | late_trade(Trade, List<Correction>)
-  | cancellation(Trade, List<Correction>)
-  | rate_fix(RateFix, List<Correction>)
-
-pub Entry is Bytes { is_saved = true }
-
-claim every entry: Entry { bytes.try_decode<Entry>(bytes.encode(entry)) == entry }
 
 pub type Request =
   | add_bond(Name, Terms)
@@ -52,8 +36,8 @@ pub spec fn Request.calls_for(self, entry: Entry) -> Bool {
 }
 
 // The corrections in an entry are just the ones that took the book on from `before`.
-spec fn Entry.lists_corrections_of(self, book: Book, before: Book) -> Bool {
-  match self {
+spec fn lists_corrections(entry: Entry, book: Book, before: Book) -> Bool {
+  match entry {
     :bond(_, _) | :day(_) => true
     :trade(trade) => not book.is_closed(trade.settles.day_number())
     :late_trade(trade, corrections) | :cancellation(trade, corrections) => {
@@ -79,7 +63,7 @@ pub fn advance(edit book: Book, request: Request) -> Entry? {
     book.accrued_through == posted.date.day_number() and posted.lists_postings_of(book)
   }
 
-  claim if succeeds and result is some(entry) { entry.lists_corrections_of(book, old book) }
+  claim if succeeds and result is some(entry) { lists_corrections(entry, book, old book) }
 
   // It refuses just what the book refuses.
   claim succeeds == match request {
@@ -91,23 +75,12 @@ pub fn advance(edit book: Book, request: Request) -> Entry? {
   }
 
   match request {
-    :add_bond(name, terms) => if book.add_bond(name, terms) is :added { return :bond(name, terms) }
-    :add_trade(trade, may_be_late) => match book.add_trade(trade, may_be_late) {
-      :added => return :trade(trade)
-      :added_late(corrections) => return :late_trade(trade, corrections)
-      :repeated => {}
-    }
-    :cancel(reference, may_be_late) => if book.cancel(reference, may_be_late)
-        is some((trade, corrections)) {
-      return :cancellation(trade, corrections)
-    }
-    :fix_rate(bond, rate) => if book.fix_rate(bond, rate) is some((fix, corrections)) {
-      return :rate_fix(fix, corrections)
-    }
-    :accrue_through(last) => if book.is_behind(last) { return :day(book.accrue_next_day()) }
+    :add_bond(name, terms) => book.add_bond(name, terms)
+    :add_trade(trade, may_be_late) => book.add_trade(trade, may_be_late)
+    :cancel(reference, may_be_late) => book.cancel(reference, may_be_late)
+    :fix_rate(bond, rate) => book.fix_rate(bond, rate)
+    :accrue_through(last) => book.accrue_towards(last)
   }
-
-  none
 }
 
 // Makes the change that an entry records. Postings and corrections are worked out afresh, and have
@@ -123,7 +96,7 @@ pub fn replay(edit book: Book, entry: Entry) -> Bool {
   claim if entry is :day(posted) and result { posted.lists_postings_of(book) }
 
   // So is a change whose corrections aren't the ones that put its bond right.
-  claim if result { entry.lists_corrections_of(book, old book) }
+  claim if result { lists_corrections(entry, book, old book) }
 
   // And so is one with a day left out, or with any other change that's a repeat or is refused.
   claim if result {
@@ -141,27 +114,23 @@ pub fn replay(edit book: Book, entry: Entry) -> Bool {
     }
   }
 
-  match entry {
-    :bond(name, terms) => book.add_bond(name, terms) == :added
-    :trade(trade) => book.add_trade(trade) == :added
-    :late_trade(trade, corrections) =>
-      book.add_trade(trade, may_be_late: true) is :added_late(made) and made == corrections
-    :cancellation(trade, corrections) => book.cancel(trade.reference, may_be_late: true)
-        is some((cancelled, made))
-      and cancelled == trade
-      and made == corrections
-    :rate_fix(fix, corrections) => book.fix_rate(fix.bond, fix.rate) is some((fixed, made))
-      and fixed == fix
-      and made == corrections
-    :day(posted) => book.is_behind(posted.date) and book.accrue_next_day() == posted
+  made = match entry {
+    :bond(name, terms) => book.add_bond(name, terms)
+    :trade(trade) => book.add_trade(trade)
+    :late_trade(trade, _) => book.add_trade(trade, may_be_late: true)
+    :cancellation(trade, _) => book.cancel(trade.reference, may_be_late: true)
+    :rate_fix(fix, _) => book.fix_rate(fix.bond, fix.rate)
+    :day(posted) => book.accrue_towards(posted.date)
   } catch _ {
-    false
+    return false
   }
+
+  made == entry
 }
 
 // Whatever change is made, replaying its entry is accepted, and makes the very same book.
 pub fn replay_repeats_the_change(book: Book, request: Request) -> ProofOnly<Bool> {
-  claim result
+  claim result by { cases request }
 
   var live = copy book, replayed = copy book
   made = advance(edit live, request) catch _ { return proof_only(true) }

@@ -6,9 +6,9 @@ import io
 import system
 import tasks
 import server/wal
-import ./books { Book, Refusal }
+import ./books { Book, Entry, Refusal }
 import ./copies { log_name }
-import ./entries { Entry, Request }
+import ./entries { Request }
 import ./turns
 
 fn replay_record(edit book: Book, record: [u8], visit: fn(Entry)) -> Bool {

@@ -8,8 +8,8 @@ import time { Date }
 import zone
 import server/wal
 import ./bonds { Frequency, Terms }
-import ./books { Book, Name, Refusal, Side, Trade, TradedFace }
-import ./entries { Entry, Request }
+import ./books { Book, Entry, Name, Refusal, Side, Trade, TradedFace }
+import ./entries { Request }
 import ./journal
 import ./money { Money, Rate }
 import ./positions { Correction }

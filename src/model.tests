@@ -3,8 +3,8 @@
 import random
 import time { Date }
 import ./bonds { Frequency, Terms }
-import ./books { Book, Refusal, Trade }
-import ./entries { Entry, Request, advance }
+import ./books { Book, Entry, Refusal, Trade }
+import ./entries { Request, advance }
 import ./helpers { date }
 import ./money { Money, Percent }
 

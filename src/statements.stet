@@ -3,8 +3,7 @@ import time { Date }
 import unicode
 import ./accrual { Posting, Residue, parts_per_cent }
 import ./bonds { Day, Terms }
-import ./books { Book, Name, RateFix, Refusal, Trade }
-import ./entries { Entry }
+import ./books { Book, Entry, Name, RateFix, Refusal, Trade }
 import ./money { Money, Rate }
 import ./positions { Correction }
 
