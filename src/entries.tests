@@ -3,7 +3,7 @@ import ./helpers { date }
 import ./model {
   ModelBond, ModelCorrection, ModelPosting, Run, Step, busy_steps, last_day, model_date, scale,
 }
-import ./statements { cause_of }
+import ./wording { cause_of }
 
 const terms = Terms { rate: 12, frequency: :monthly, matures: date("2030-05-15") }
 

@@ -8,12 +8,12 @@ import time { Date }
 import zone
 import server/wal
 import ./bonds { Frequency, Terms }
-import ./books { Book, Entry, Name, Refusal, Side, Trade, TradedFace }
+import ./books { Name, Refusal, Side, Trade, TradedFace }
 import ./entries { Request }
 import ./journal
 import ./money { Money, Rate }
-import ./positions { Correction }
-import ./statements { History, Span, cause_of, correction_line, percent, trade_line, trade_list }
+import ./statements { History, Span, trade_list }
+import ./wording { announcement, repeat_line }
 
 // Accrues interest on bond positions daily, in whole cents. Dates are written as 2026-05-15.
 data Options {
@@ -100,43 +100,6 @@ claim before wal.write(_) inside journal.save { not wal.write called }
 
 // No change is announced until it's on disk.
 claim before announcement(entry) { journal.save(entry) returned _ }
-
-fn announcement(entry: Entry) -> Text {
-  match entry {
-    :bond(name, _) => "added bond {name}"
-    :trade(trade) => "booked {trade_line(trade)}"
-    :late_trade(trade, corrections) =>
-      with_corrections("booked {trade_line(trade)}", trade.reference, corrections)
-    :cancellation(trade, corrections) =>
-      with_corrections("cancelled {trade_line(trade)}", trade.reference, corrections)
-    :rate_fix(fix, corrections) => {
-      done = "{fix.bond} now pays {percent(fix.rate)}, not {percent(fix.mistyped)}"
-      with_corrections(done, cause_of(fix), corrections)
-    }
-    :day(day) => {
-      total = day.postings.sum(((_, posting)) => posting.amount)
-      "accrued {day.date}: {total} on {day.postings.size.with_noun("position", "positions")}"
-    }
-  }
-}
-
-fn with_corrections(done: Str, cause: Str, corrections: [Correction]) -> Text {
-  var lines = "{done}"
-  for made in corrections { lines.add("\n{correction_line(cause, made)}") }
-  lines
-}
-
-// What to say when the book already had all that was asked for.
-fn repeat_line(request: Request, book: Book) -> Text {
-  match request {
-    :add_bond(name, _) => "{name} is already in the book"
-    :add_trade(Trade { reference, .. }, _) | :cancel(reference, _) => {
-      "{reference} is already {if book.cancelled.has(reference) { "cancelled" } else { "booked" }}"
-    }
-    :fix_rate(bond, rate) => "{bond} already pays {percent(rate)}"
-    :accrue_through(last) => "nothing is left to accrue through {last}"
-  }
-}
 
 // What was done is printed once the book is free again, even if the rest of the request failed.
 fn change(folder: Path, request: Request) {

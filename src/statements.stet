@@ -1,17 +1,12 @@
-// Lays out a position's trades, and its postings and corrections for a range of dates.
+// Lays out the reports: a position's trades, and its postings and corrections for a range of dates.
 import time { Date }
 import unicode
 import ./accrual { Posting, Residue, parts_per_cent }
-import ./bonds { Day, Terms }
-import ./books { Book, Entry, Name, RateFix, Refusal, Trade }
-import ./money { Money, Rate }
+import ./bonds { Terms }
+import ./books { Book, Entry, Name, Refusal }
+import ./money { Money }
 import ./positions { Correction }
-
-pub fn percent(rate: Rate) -> Text { "{rate.text().without_trailing_zeros()}%" }
-
-pub fn trade_line(trade: Trade) -> Text {
-  "{trade.reference}: {trade.side} {trade.face} of {trade.bond}, settling {trade.settles}"
-}
+import ./wording { corrected_by, correction_line, percent, trade_line }
 
 // A bond's trades, by settlement day and then by reference.
 pub fn trade_list(book: Book, bond: Name) -> Text {
@@ -26,17 +21,6 @@ pub fn trade_list(book: Book, bond: Name) -> Text {
   }
 
   lines
-}
-
-// What a rate fix's corrections are for. It has a space, so it can't be a trade's reference.
-pub fn cause_of(fix: RateFix) -> Text { "rate {percent(fix.rate)}" }
-
-pub fn correction_line(cause: Str, correction: Correction) -> Text {
-  // Even the calendar's last day can be accrued, and no Date comes after it.
-  date =
-    Day.of(correction.made_after + 1).map(day => "{Date.from_day_number(day)}") else "10000-01-01"
-  period = Date.from_day_number(correction.period.start)
-  "correction {date} for {cause}, period from {period}: {correction.amount}"
 }
 
 // The dates to show. Both ends are included, and one that's missing leaves that side open.
@@ -72,17 +56,12 @@ pub type History {
 pub fn History.new(bond: Name) -> History { History { bond } }
 
 pub fn History.gather(edit self, entry: Entry) {
-  match entry {
-    :bond(_, _) | :trade(_) => {}
-    :day(day) => if day.postings.first_where(((name, _)) => name == @bond) is some(found) {
-      @postings.push((day.date, found.1))
-    }
-    :late_trade(trade, corrections) | :cancellation(trade, corrections) => if trade.bond == @bond {
-      for made in corrections { @corrections.push((trade.reference, made)) }
-    }
-    :rate_fix(fix, corrections) => if fix.bond == @bond {
-      for made in corrections { @corrections.push((cause_of(fix), made)) }
-    }
+  if entry is :day(day) and day.postings.first_where(((name, _)) => name == @bond) is some(found) {
+    @postings.push((day.date, found.1))
+  }
+
+  if corrected_by(entry) is some(corrected) and corrected.bond == @bond {
+    for made in corrected.corrections { @corrections.push((corrected.cause, made)) }
   }
 }
 
