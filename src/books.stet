@@ -95,14 +95,14 @@ pub type Book {
     }
   }
 
-  // Nothing is posted for a day that's still open.
+  // No position has accounted for a day that's still open, by a posting or by a correction.
   claim every _, position in @positions {
-    if position.last_posted is some(day) { @is_closed(day) }
+    if position.accounted_through is some(day) { @is_closed(day) }
   }
 
   // No day is closed while a position is still owed its interest.
   claim if @accrued_through is some(last) {
-    every _, position in @positions { position.is_posted_before(last + 1) }
+    every _, position in @positions { position.is_accounted_before(last + 1) }
   }
 
   // A day that has been accrued never opens again.
@@ -124,13 +124,14 @@ spec fn Book.has_same_positions(self, before: Book, apart_from: Name) -> Bool {
   }
 }
 
-// This trade has left the other positions alone, and its own position's terms and postings. Unless
-// it's late, it has left the totals and the residue alone too.
-spec fn Book.has_same_postings(self, before: Book, trade: Trade) -> Bool {
+// This trade has left the other positions alone, and its own position's terms and latest posting.
+// Unless it's late, it has left the totals and the residue alone too.
+spec fn Book.positions_differ_only_by(self, before: Book, trade: Trade) -> Bool {
   is_late = @is_closed(trade.settles.day_number())
   @has_same_positions(before, apart_from: trade.bond)
     and if before.positions.get(trade.bond) is some(earlier) {
-      @positions.get(trade.bond) is some(position) and position.has_postings_of(earlier, is_late)
+      @positions.get(trade.bond) is some(position)
+        and position.differs_only_by_a_trade(earlier, is_late)
     } else {
       not @positions.has(trade.bond)
     }
@@ -257,7 +258,7 @@ pub fn Book.add_trade(edit self, trade: Trade, may_be_late: Bool = false) -> Ent
   }
 
   // Nothing else changes.
-  claim @has_same_postings(old self, trade)
+  claim @positions_differ_only_by(old self, trade)
   claim @has_same_trades(old self, apart_from: trade.reference)
   claim identical(@cancelled, old @cancelled)
   claim @accrued_through == old @accrued_through
@@ -309,7 +310,10 @@ pub fn Book.cancel(edit self, reference: Name, may_be_late: Bool = false) -> Ent
   }
 
   // Nothing else changes.
-  claim if (old @trades).get(reference) is some(trade) { @has_same_postings(old self, trade) }
+  claim if (old @trades).get(reference) is some(trade) {
+    @positions_differ_only_by(old self, trade)
+  }
+
   claim @has_same_trades(old self, apart_from: reference)
   claim @accrued_through == old @accrued_through
 
@@ -438,7 +442,7 @@ pub fn Book.accrue_next_day(edit self) -> DayPostings {
   // Every position that's held that day is posted.
   claim every _, position in @positions {
     position.face_on(result.date.day_number()) == 0
-      or position.last_posted == result.date.day_number()
+      or position.accounted_through == result.date.day_number()
   }
 
   // Each position moves on by that one day, and none comes or goes.

@@ -21,15 +21,16 @@ pub type Position {
   pub readonly residue: Residue,
   // Earlier postings are only in the journal.
   pub readonly latest: LatestPosting?,
-  // The last day that a posting, a late trade or a rate fix has accounted for.
-  pub readonly last_posted: Day?,
+  // The last day whose interest is in the totals and the residue. It's after the latest posting's
+  // if a late trade or a rate fix has worked them out again since.
+  pub readonly accounted_through: Day?,
 }
   // However late its trades came or its rate was fixed, it has what booking them on time, at that
   // rate, would have given.
-  claim @is_accrued_before(@first_unposted())
+  claim @is_accrued_before(@first_unaccounted_day())
 
   claim if @latest is some(latest) {
-    @terms.has_period(latest.period) and not @is_unposted_from(latest.day)
+    @terms.has_period(latest.period) and not @is_unaccounted_from(latest.day)
   }
 
   // Nothing is held before the bond's first period, so each day that earns interest has one.
@@ -46,7 +47,7 @@ pub fn Position.new(terms: Terms) -> Position {
     accruals: Map(),
     residue: 0,
     latest: none,
-    last_posted: none,
+    accounted_through: none,
   }
 }
 
@@ -63,8 +64,8 @@ pub spec fn Position.is_accrued_before(self, open: Int) -> Bool {
   }
 }
 
-spec fn Position.first_unposted(self) -> Int {
-  if @last_posted is some(last) { last + 1 } else { first_day }
+spec fn Position.first_unaccounted_day(self) -> Int {
+  if @accounted_through is some(last) { last + 1 } else { first_day }
 }
 
 // The bond is redeemed at maturity, so nothing is held from then on.
@@ -80,7 +81,7 @@ pub spec fn Position.can_trade(self, day: Day, change: Change) -> Bool {
 }
 
 pub fn Position.trade(edit self, settles: Date, change: Change) {
-  proved require @is_unposted_from(settles.day_number())
+  proved require @is_unaccounted_from(settles.day_number())
 
   claim if fails { identical(self, old self) }
   claim identical(self, Position { ..old self, holdings: @holdings })
@@ -91,14 +92,15 @@ pub fn Position.trade(edit self, settles: Date, change: Change) {
   proof interest.same_holding_earns_the_same(@terms, old @holdings, @holdings, settles.day_number())
 }
 
-// All that a trade leaves alone. Only one that's late may move the totals or the residue.
-pub spec fn Position.has_postings_of(self, before: Position, is_late: Bool) -> Bool {
+// A trade leaves the terms and the latest posting alone. Only one that's late may move the totals,
+// the residue or the day that they're accounted through.
+pub spec fn Position.differs_only_by_a_trade(self, before: Position, is_late: Bool) -> Bool {
   @terms == before.terms
     and @latest == before.latest
     and (is_late
       or (identical(@accruals, before.accruals)
         and @residue == before.residue
-        and @last_posted == before.last_posted))
+        and @accounted_through == before.accounted_through))
 }
 
 spec fn corrected_cents(corrections: [Correction], period: Period) -> Int {
@@ -132,12 +134,12 @@ pub fn Position.trade_late(
   last: Day,
 ) -> List<Correction> {
   proved require settles.day_number() <= last
-  proved require @is_unposted_from(last + 1) and @is_posted_before(last + 1)
+  proved require @is_unaccounted_from(last + 1) and @is_accounted_before(last + 1)
 
   claim if fails { identical(self, old self) }
   claim succeeds == (old self).can_trade(settles.day_number(), change)
   claim @terms == old @terms and @latest == old @latest
-  claim if succeeds { @last_posted == last }
+  claim if succeeds { @accounted_through == last }
   claim if succeeds {
     @is_corrected_by(old self, result) and are_well_made(result, @terms, last)
   }
@@ -152,7 +154,7 @@ pub fn Position.trade_late(
   (corrections, residue) =
     correct_periods(edit @accruals, @terms, @holdings, first, last, brought_forward)
   @residue = residue
-  @last_posted = last
+  @accounted_through = last
   corrections
 }
 
@@ -182,12 +184,12 @@ pub fn Position.fix_rate(edit self, rate: Rate, accrued_through: Day?) -> List<C
       correct_periods(edit @accruals, terms, @holdings, first, last, brought_forward: 0)
     @terms = terms
     @residue = residue
-    @last_posted = last
+    @accounted_through = last
     return corrections
   }
 
   // Nothing has been earned yet, at either rate.
-  proof idle_periods_suit_any_rate(self, terms, @first_unposted(), @first_unposted())
+  proof idle_periods_suit_any_rate(self, terms, @first_unaccounted_day(), @first_unaccounted_day())
   @terms = terms
   []
 }
@@ -308,21 +310,21 @@ fn Position.residue_before(self, first: Period, last: Day) -> Residue {
   @residue
 }
 
-pub spec fn Position.is_unposted_from(self, day: Int) -> Bool {
-  if @last_posted is some(last) { last < day } else { true }
+pub spec fn Position.is_unaccounted_from(self, day: Int) -> Bool {
+  if @accounted_through is some(last) { last < day } else { true }
 }
 
-// No earlier day on which something is held is still waiting for its posting.
-pub spec fn Position.is_posted_before(self, day: Int) -> Bool {
+// Each earlier day on which something is held has been accounted for.
+pub spec fn Position.is_accounted_before(self, day: Int) -> Bool {
   every earlier: Day {
-    if earlier < day and @is_unposted_from(earlier) { @face_on(earlier) == 0 }
+    if earlier < day and @is_unaccounted_from(earlier) { @face_on(earlier) == 0 }
   }
 }
 
-// It has been posted for each of the book's accrued days, and for no other.
+// It has accounted for each of the book's accrued days, and for no other.
 pub spec fn Position.is_up_to_date(self, accrued_through: Day?) -> Bool {
-  last = accrued_through else return @last_posted is none
-  @is_unposted_from(last + 1) and @is_posted_before(last + 1)
+  last = accrued_through else return @accounted_through is none
+  @is_unaccounted_from(last + 1) and @is_accounted_before(last + 1)
 }
 
 pub spec fn Position.posting_on(self, day: Day) -> Posting? {
@@ -336,7 +338,7 @@ pub spec fn Position.is_one_day_on(self, before: Position, day: Day) -> Bool {
 
   // The posting is on what's held that day, in the bond's own period.
   is_for_the_day = posted == day
-    and @last_posted == day
+    and @accounted_through == day
     and posting.face == before.face_on(day)
     and @terms.has_period(period)
     and period.has(day)
@@ -362,12 +364,12 @@ pub spec fn Position.is_one_day_on(self, before: Position, day: Day) -> Bool {
 // Posts one day's interest, if anything is held that day.
 pub fn Position.accrue(edit self, day: Day) -> Posting? {
   // Each posting is for a later day than the one before, so no day is posted twice.
-  proved require @is_unposted_from(day)
-  claim @is_unposted_from(day + 1)
+  proved require @is_unaccounted_from(day)
+  claim @is_unaccounted_from(day + 1)
 
   // Nor is any day passed over.
-  proved require @is_posted_before(day)
-  claim @is_posted_before(day + 1)
+  proved require @is_accounted_before(day)
+  claim @is_accounted_before(day + 1)
 
   claim never panics
   claim @is_one_day_on(old self, day)
@@ -395,7 +397,7 @@ pub fn Position.accrue(edit self, day: Day) -> Posting? {
   accrual.total += amount
   @residue = residue
   @latest = LatestPosting { day, period, posting }
-  @last_posted = day
+  @accounted_through = day
   prove is_accrued(@accruals.get(period), @terms, @holdings, period, day + 1)
   posting
 }

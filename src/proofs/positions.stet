@@ -1,16 +1,17 @@
 // Lemmas on a position's accruals.
 part of positions
 
-// A position has all that it has earned, even if nothing has been held since its last posting.
+// A position has all that it has earned, even if nothing has been held since it last accounted for
+// a day.
 pub proof fn idle_days_need_no_posting(position: Position, open: Int) {
-  require open >= first_day, position.is_unposted_from(open), position.is_posted_before(open)
+  require open >= first_day, position.is_unaccounted_from(open), position.is_accounted_before(open)
 
   claim position.is_accrued_before(open)
 
   interest.idle_days_earn_nothing(
     position.terms,
     position.holdings,
-    position.first_unposted(),
+    position.first_unaccounted_day(),
     open,
   )
 }
