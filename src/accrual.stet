@@ -20,12 +20,18 @@ pub spec fn daily_parts(coupon: Amount, days: PeriodDays) -> Int {
   coupon.units * (parts_per_cent / days)
 }
 
-// Adds a day's share of the coupon to the residue, and takes out the whole cents.
+// Adds some days' shares of the coupon to the residue, and takes out the whole cents. `coupon_days`
+// is the coupon on each of those days' face amounts, added up in cents.
+pub fn split_shares(coupon_days: Size, days: PeriodDays, carried: Residue) -> (Money, Residue) {
+  parts = i128(coupon_days) * (parts_per_cent / days) + carried
+  (Money.units(Int(parts / parts_per_cent)), Int(parts % parts_per_cent))
+}
+
+// One day's posting, and the residue that it leaves.
 pub fn split_day(coupon: Amount, days: PeriodDays, carried: Residue) -> (Amount, Residue) {
   claim result.0.units * parts_per_cent + result.1 == carried + daily_parts(coupon, days)
 
-  parts = i128(coupon.units) * (parts_per_cent / days) + carried
-  (Money.units(Int(parts / parts_per_cent)), Int(parts % parts_per_cent))
+  split_shares(coupon.units, days, carried)
 }
 
 // A position's interest in one coupon period: the residue that it began with, and its postings and

@@ -3,7 +3,7 @@
 part proofs/interest
 
 import time { Date }
-import ./accrual { Accrual, Residue, daily_parts, parts_per_cent }
+import ./accrual { Accrual, Residue, daily_parts, parts_per_cent, split_shares }
 import ./bonds { Day, Period, Terms }
 import ./holdings { Holdings }
 import ./money { Amount, Money }
@@ -76,6 +76,5 @@ pub fn accrue_period(
     coupon_days += terms.coupon(run.face).units * (run.until - run.from)
   }
 
-  parts = i128(coupon_days) * (parts_per_cent / period.days) + brought_forward
-  (Money.units(Int(parts / parts_per_cent)), Int(parts % parts_per_cent))
+  split_shares(coupon_days, period.days, brought_forward)
 }
