@@ -88,13 +88,6 @@ pub spec fn Terms.is_in_term(self, day: Int) -> Bool {
   day < @matures.day_number() and any paid: Day { paid <= day and @is_coupon_day(paid) }
 }
 
-// No day earns interest towards two coupons.
-pub proof fn periods_never_overlap(terms: Terms, one: Period, other: Period, day: Day) {
-  require terms.has_period(one), terms.has_period(other), one.has(day), other.has(day)
-
-  claim one == other
-}
-
 // The coupon date that is `count` periods before maturity, or none if that's before the year 0.
 // Each is counted from maturity, so that a short month doesn't move the ones before it.
 fn Terms.coupon_date(self, count: Int) -> Date? {

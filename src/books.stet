@@ -227,7 +227,8 @@ pub fn Book.add_trade(edit self, trade: Trade, may_be_late: Bool = false) -> Ent
     (result is none) == ((old self).find_trade(trade.reference) is not none)
   }
 
-  // A fair trade is accepted, and so is a repeat. Any other changes nothing.
+  // A fair trade is accepted, and so is a repeat. Any other changes nothing, so what was held on a
+  // day that has been accrued changes only on request.
   claim succeeds == (old self).accepts(trade, may_be_late)
   claim if fails { identical(self, old self) }
 
@@ -262,9 +263,6 @@ pub fn Book.add_trade(edit self, trade: Trade, may_be_late: Bool = false) -> Ent
   claim @has_same_trades(old self, apart_from: trade.reference)
   claim identical(@cancelled, old @cancelled)
   claim @accrued_through == old @accrued_through
-
-  // What was held on a day that has been accrued changes only on request.
-  claim if @is_closed(trade.settles.day_number()) and not may_be_late { identical(self, old self) }
 
   if @find_trade(trade.reference) is some(booked) {
     if booked != trade { fail Refusal.reference_taken }

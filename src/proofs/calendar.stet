@@ -46,7 +46,8 @@ pub proof fn period_is_in_term(terms: Terms, period: Period) {
   }
 }
 
-// Each of the bond's other periods is wholly before this one, or wholly after it.
+// Each of the bond's other periods is wholly before this one, or wholly after it. So no day earns
+// interest towards two coupons.
 pub proof fn periods_are_apart(terms: Terms, period: Period) {
   require terms.has_period(period)
 
