@@ -92,8 +92,8 @@ Replay works out every posting and correction again, and the command stops if on
 - That the command line becomes the right request, that an odd face amount or a repeated option is refused, that a refusal gives the right reason, and that a date after today needs `--ahead`.
 - That a fair command succeeds, that it works on the book that replay made, and that it stops if replay rejects a record.
 - That a report shows only what's on disk, that it has the right rows, corrections and totals, for a range or a period, that the report for a range of accrued dates never changes, and that `trades` is complete and in order. The book and its reports are compared with a plain model, which has each frequency, a leap day and the largest position, and the built program's reports with exact fractions.
-- That the files survive a kill, a power loss and a failing disk, and that damage and bad copies are noticed as described above, including copies that mix files of different ages. These run on a simulated machine, and test/crash.py also kills the real program.
+- That the files survive a kill, a power loss and a failing disk, and that damage and bad copies are noticed as described above, including copies that mix files of different ages. These run on a simulated machine, and test/reports_after_kills.py also kills the real program.
 - That commands which run at once take turns in order, and that one which is killed or suspended as it waits, or whose output or messages aren't being read, doesn't keep the others from theirs. test/turns.py tries the real program, with real pipes.
-- That a book with 2,000 late changes and 50 rate fixes opens quickly (test/crash.py), and that the largest trade, or a fix of its rate, can be 10,000 years late (test/largest_correction.py).
+- That a book with 2,000 late changes and 50 rate fixes opens quickly (test/corrections_and_speed.py), and that the largest trade, or a fix of its rate, can be 10,000 years late (test/largest_correction.py).
 - That a command fails if its output is lost (test/lost_output.py).
 - That a book from an earlier version still opens, goes on and takes corrections. src/golden has one from January 2027.

@@ -7,7 +7,8 @@ import os
 import signal
 import subprocess
 
-PROGRAM = os.environ["PROGRAM"]
+from program import PATIENCE, run, start
+
 CHANGES = [
     "bond A --rate 12 --pays monthly --matures 2030-05-15",
     "buy A 1000 --settles 2020-04-15 --ref t1",
@@ -19,20 +20,16 @@ CHANGES = [
 ]
 
 
-def run(book, command, stdout=subprocess.PIPE):
-    words = [PROGRAM, "--book", book, *command.split()]
-    return subprocess.run(words, stdout=stdout, stderr=subprocess.PIPE, text=True)
-
-
-def succeed(book, command):
-    ran = run(book, command)
-    assert ran.returncode == 0, f"{command}: {ran}"
-    return ran.stdout
+def ending(book, command, stdout):
+    """The exit code and the messages of a command that prints to `stdout`."""
+    child = start(book, command, stdout=stdout, stderr=subprocess.PIPE)
+    _, messages = child.communicate(timeout=PATIENCE)
+    return child.returncode, messages
 
 
 def expect_failure(book, command, stdout):
-    ran = run(book, command, stdout)
-    assert ran.returncode == 3 and 'accrual: "standard output"' in ran.stderr, f"{command}: {ran}"
+    code, messages = ending(book, command, stdout)
+    assert code == 3 and 'accrual: "standard output"' in messages, (command, code, messages)
 
 
 full_disk = os.open("/dev/full", os.O_WRONLY)
@@ -40,19 +37,18 @@ reader, closed_pipe = os.pipe()
 os.close(reader)
 
 for command in CHANGES:
-    succeed("good", command)
+    run("good", command)
 
 for book, stdout in [("full", full_disk), ("closed", closed_pipe)]:
     for command in CHANGES:
         expect_failure(book, command, stdout)
-        succeed(book, command)
+        run(book, command)
         expect_failure(book, command, stdout)  # Now it only has to say that there's nothing to do.
-    assert succeed(book, "postings A") == succeed("good", "postings A")
+    assert run(book, "postings A") == run("good", "postings A")
 
 for command in ["postings A", "trades A", "--help"]:
     expect_failure("good", command, full_disk)
 
 # A report leaves nothing half done, so it ends quietly when its reader does, as with `| head`.
 for command in ["postings A", "trades A"]:
-    ran = run("good", command, closed_pipe)
-    assert ran.returncode == -signal.SIGPIPE and ran.stderr == "", ran
+    assert ending("good", command, closed_pipe) == (-signal.SIGPIPE, ""), command

@@ -14,26 +14,9 @@ from contextlib import suppress
 from datetime import date, timedelta
 from pathlib import Path
 
-PROGRAM = os.environ["PROGRAM"]
+from program import PATIENCE, finish, run, start
+
 ADD_M = "bond M --rate 4.52 --pays monthly --matures 2130-01-01"
-PATIENCE = 60
-started = []
-
-
-def start(book, command, **streams):
-    streams = {"stdout": subprocess.PIPE, "text": True, **streams}
-    started.append(subprocess.Popen([PROGRAM, "--book", book, *command.split()], **streams))
-    return started[-1]
-
-
-def finish(child):
-    printed, _ = child.communicate(timeout=PATIENCE)
-    assert child.returncode == 0, child
-    return printed
-
-
-def run(book, command):
-    return finish(start(book, command))
 
 
 def wait_until(is_so):
@@ -154,11 +137,7 @@ def change_among_endless_reports():
     assert sorted(os.listdir("busy")) == ["journal.0", "journal.1", "journal.end"]
 
 
-try:
-    stalled_waiter_holds_nobody_up()
-    change_among_endless_reports()
-    unread_output_holds_nobody_up()
-    accrual_piped_into_reports()
-finally:
-    for child in started:
-        child.kill()
+stalled_waiter_holds_nobody_up()
+change_among_endless_reports()
+unread_output_holds_nobody_up()
+accrual_piped_into_reports()
