@@ -3,6 +3,35 @@ import time
 import server/scenarios { CommandResult, run_command }
 import ../main { add_a, buy_a, needs_late, output, refused, with_tool }
 
+test "the daily job runs as README.md shows it" with scenarios {
+  with_tool(() => {
+    expect run_command("bond T30 --rate 4.25 --pays semiannual --matures 2030-05-15")
+      == CommandResult {
+        stdout: "added bond T30\n",
+        stderr: "journal: journal wasn't in book, so a new empty one was created there\n",
+      }
+
+    expect output("buy T30 1000000 --settles 2026-05-13 --ref t1")
+      == "booked t1: buy 1000000.00 of T30, settling 2026-05-13\n"
+    expect output("accrue 2026-05-15") == """
+      accrued 2026-05-13: 117.40 on 1 position
+      accrued 2026-05-14: 117.40 on 1 position
+      accrued 2026-05-15: 115.49 on 1 position
+
+      """
+
+    expect output("postings T30") == """
+      T30: 4.25% semiannual, matures 2030-05-15, accrued through 2026-05-15
+      date              face  posted  cents carried
+      2026-05-13  1000000.00  117.40         0.3314
+      2026-05-14  1000000.00  117.40         0.6629
+      2026-05-15  1000000.00  115.49         0.5760
+      total                   350.29
+
+      """
+  })
+}
+
 test "bonds and trades are remembered from one command to the next" with scenarios {
   with_tool(() => {
     expect output(add_a) == "added bond A\n"
