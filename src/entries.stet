@@ -130,7 +130,7 @@ pub fn replay(edit book: Book, entry: Entry) -> Bool {
 
 // Whatever change is made, replaying its entry is accepted, and makes the very same book.
 pub fn replay_repeats_the_change(book: Book, request: Request) -> ProofOnly<Bool> {
-  claim result by { cases request }
+  claim result
 
   var live = copy book, replayed = copy book
   made = advance(edit live, request) catch _ { return proof_only(true) }

@@ -149,7 +149,6 @@ pub fn Position.trade_late(
   brought_forward = @residue_before(first, last)
   @holdings.change_from(settles.day_number(), change)
   proof interest.same_holding_earns_the_same(@terms, old @holdings, @holdings, first.start)
-  proof bonds.periods_are_apart(@terms, first)
 
   (corrections, residue) =
     correct_periods(edit @accruals, @terms, @holdings, first, last, brought_forward)
